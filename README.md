@@ -1,0 +1,6 @@
+# Estimation Duel
+
+A quiz server for a group of friends, who reach it with a plain line client such as `nc`.
+
+    stet build
+    tmp/main --listen 127.0.0.1:9000

@@ -1,0 +1,88 @@
+// The event loop. It cuts each connection's bytes into lines for the room, and sends what the room
+// has to say.
+import conns { Conns }
+import net
+import streams { LineReader }
+import tasks
+import ./room { ClientId, Room }
+
+const max_line_bytes = 1024
+
+const limits = conns.Limits {
+  max_unsent_bytes: 1 << 20,
+  max_connections: 500,
+  idle_timeout: 12h,  // A player may only listen, and there may be a long break for dinner.
+  write_timeout: 60s,
+}
+
+type Server {
+  connections: Conns<ClientId>,
+  readers: Map<ClientId, LineReader> = Map(),  // The clients that are still being listened to.
+  accepted_count: Int = 0,
+  room: Room,
+}
+
+// Serves clients until the task is canceled.
+pub fn serve(listener: net.Conn) {
+  var server = Server { connections: Conns<ClientId>.new(limits), room: Room.new() }
+  while not tasks.is_canceled() {
+    server.connections.wait_and_accept([listener.id()])
+    while server.connections.next() is some(event) { server.handle(take event) }
+  }
+}
+
+fn Server.handle(edit self, take event: conns.Event<ClientId>) {
+  match take event {
+    :accepted(socket, _) => @accept(take socket)
+    :data(client, bytes) => @receive(client, bytes)
+    // An unfinished last line is dropped, since it may have been cut off partway.
+    :read_closed(client) | :closed(client, _) => @disconnect(client)
+    :writable(_) => {}
+  }
+
+  @deliver()
+}
+
+fn Server.accept(edit self, take socket: net.Conn) {
+  @accepted_count += 1
+  client = ClientId(@accepted_count)
+  if not @connections.add(client, take socket) { return }
+  @readers[client] = LineReader.new(max_line_bytes)
+  @room.enter(client)
+}
+
+fn Server.receive(edit self, client: ClientId, take bytes: List<u8>) {
+  var unread = bytes
+  loop {
+    edit reader = @readers.get(client) else return
+    has_line = reader.next_from_buffer(edit unread, ended: false) catch _ {
+      @room.tell(client, "Refused: a line can't be longer than {max_line_bytes} bytes.")
+      continue
+    }
+
+    if not has_line { return }
+    @room.hear(client, reader.line())
+    @deliver()
+  }
+}
+
+fn Server.deliver(edit self) {
+  while @room.next_message() is some(message) {
+    for client in message.to {
+      // A client that's this far behind is dropped, so that it never sees a game with gaps in it.
+      if @connections.send(client, message.text) is :full {
+        @connections.abort(client)
+        @disconnect(client)
+      } else if message.is_last {
+        @disconnect(client)
+      }
+    }
+  }
+}
+
+// What's waiting to be written is still sent. It's harmless to call this twice.
+fn Server.disconnect(edit self, client: ClientId) {
+  @connections.close(client)
+  _ = @readers.swap_remove(client)
+  @room.leave(client)
+}

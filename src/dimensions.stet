@@ -85,6 +85,10 @@ fn Dimension.powers(self) -> [(F64, Str, Str); 8] {
   ]
 }
 
+pub fn Dimension.has_powers_within(self, limit: F64) -> Bool {
+  @powers().all(each => each.0.abs() <= limit)
+}
+
 // Its usual name, or else a formula, and then its base units, as in "speed (m s^-1)".
 pub fn Dimension.describe(self) -> Text {
   if self == number { return "pure number (no unit)" }

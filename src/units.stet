@@ -1,0 +1,132 @@
+// Reads unit text, such as "kg m^2/s^2", "miles per hour" or "J/(kg K)".
+//
+//     expression = [product] {("/" | "per") factor}
+//     product    = factor {["*" | "·"] factor}
+//     factor     = (word | "(" expression ")") ["^" integer | "²" | "³"]
+import unicode
+import ./catalog { Unit }
+import ./dimensions
+
+// Within this, exponents stay exact and a log keeps a dozen decimal places.
+pub const max_power = 1000.0
+
+const one = Unit { log_size: 0, dimension: dimensions.number }
+
+// A word holds no digits, so no case can repeat any part of a value.
+pub type BadUnit =
+  | unknown(word: Text)
+  | several_meanings(word: Text, choices: Text)
+  | product_after_division
+  | malformed
+  | out_of_range
+
+pub BadUnit is Shown {
+  fn text(self) -> Text {
+    match self {
+      :unknown(word) => "\"{word}\" isn't a known unit"
+      :several_meanings(word, choices) => "\"{word}\" has several meanings, so type {choices}"
+      :product_after_division => "a/b c can be read in two ways, so type a/(b c) or a c/b"
+      :malformed => "those units can't be read; they should look like km/h, kg m^2 or J/(kg K)"
+      :out_of_range => "those units have too large a power"
+    }
+  }
+}
+
+// Empty text is the unit of a pure number.
+pub fn parse(text: Str) -> Unit {
+  var tokens = tokenize(unicode.nfc(text))
+  if tokens.is_empty() { return one }
+  unit = read_expression(edit tokens)
+  if not tokens.is_empty() { fail BadUnit.malformed }
+  checked(unit)
+}
+
+type Token = word(Text) | times | over | power(Int) | open | close
+
+fn tokenize(text: Str) -> Deque<Token> {
+  var tokens = Deque<Token>(), rest = text.trim_start()
+  while rest.chars.first() is some(first) {
+    var size = first.utf8_size()
+    tokens.push_back(match first {
+      '*' | '·' => :times
+      '/' => :over
+      '(' => :open
+      ')' => :close
+      '²' => :power(2)
+      '³' => :power(3)
+      '^' => {
+        (digits, _) = unicode.split_prefix_where(rest[1..], char => char.is_digit() or char == '-')
+        size += digits.size
+        :power(digits.to_int() else fail BadUnit.malformed)
+      }
+      else => {
+        if not is_letter(first) { fail BadUnit.malformed }
+        (word, _) = unicode.split_prefix_where(rest, char => is_letter(char) or char == '-')
+        size = word.size
+        if word == "per" { :over } else { :word(word) }
+      }
+    })
+
+    rest = rest[size..].trim_start()
+  }
+
+  tokens
+}
+
+fn is_letter(char: Char) -> Bool { unicode.is_letter(char) or char == '°' }
+
+// Consumes the next token if it's `token`.
+fn skip(edit tokens: Deque<Token>, token: Token) -> Bool {
+  is_next = tokens.first() == token
+  if is_next { _ = tokens.pop_front() }
+  is_next
+}
+
+fn continues_product(tokens: Deque<Token>) -> Bool {
+  tokens.first() is some(:times | :word(_) | :open)
+}
+
+fn read_expression(edit tokens: Deque<Token>) -> Unit {
+  var unit = if tokens.first() is some(:over) { one } else { read_factor(edit tokens) }
+  while continues_product(tokens) {
+    _ = skip(edit tokens, :times)
+    unit += read_factor(edit tokens)
+  }
+
+  while skip(edit tokens, :over) { unit -= read_factor(edit tokens) }
+  if continues_product(tokens) { fail BadUnit.product_after_division }
+  unit
+}
+
+fn read_factor(edit tokens: Deque<Token>) -> Unit {
+  base = match tokens.pop_front() {
+    some(:word(word)) => read_named(word, edit tokens)
+    some(:open) => {
+      inner = read_expression(edit tokens)
+      if not skip(edit tokens, :close) { fail BadUnit.malformed }
+      inner
+    }
+    else => fail BadUnit.malformed
+  }
+
+  some(:power(exponent)) = tokens.first() else return base
+  _ = tokens.pop_front()
+  checked(base * F64(exponent))
+}
+
+// A name with a hyphen may have a space instead, as in "light years".
+fn read_named(word: Str, edit tokens: Deque<Token>) -> Unit {
+  if catalog.find(word) is some(unit) { return unit }
+  if tokens.first() is some(:word(next)) and catalog.find("{word}-{next}") is some(unit) {
+    _ = tokens.pop_front()
+    return unit
+  }
+
+  if catalog.choices_for(word) is some(choices) { fail BadUnit.several_meanings(word, choices) }
+  fail BadUnit.unknown(word)
+}
+
+fn checked(unit: Unit) -> Unit {
+  is_in_range = unit.log_size.abs() <= max_power and unit.dimension.has_powers_within(max_power)
+  if is_in_range { unit } else { fail BadUnit.out_of_range }
+}

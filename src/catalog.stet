@@ -189,11 +189,13 @@ pub fn find(word: Str) -> Unit? {
 
 // For a word that `find` leaves out because it has several meanings, returns what to type instead.
 pub fn choices_for(word: Str) -> Str? {
-  match word.lower_ascii().trim_suffix("s") {
-    "ton" => "tonne, us-ton or uk-ton"
-    "gal" | "gallon" => "us-gallon or uk-gallon"
-    "pt" | "pint" => "us-pint or uk-pint"
-    "calorie" => "cal or kcal"
+  match word.lower_ascii()[..] {
+    "ton" | "tons" => "tonne, us-ton or uk-ton"
+    "gal" | "gallon" | "gallons" => "us-gallon or uk-gallon"
+    "pt" | "pint" | "pints" => "us-pint or uk-pint"
+    "calorie" | "calories" => "cal or kcal"
+    // Beside other units, these might mean a temperature or a difference of two.
+    "°c" | "°f" | "degc" | "degf" | "celsius" | "fahrenheit" => "it by itself, or use K"
     else => none
   }
 }

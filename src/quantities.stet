@@ -15,6 +15,8 @@ pub type Quantity {
   pub readonly log_size: LogSize,  // In SI base units.
   scale: Scale,
 }
+  // No exponent is NaN, so dimensions can be compared.
+  claim @scale.unit.dimension.has_powers_within(units.max_power)
 
 pub type BadQuantity = bad_number | out_of_range | not_positive | below_absolute_zero
 

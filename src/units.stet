@@ -34,6 +34,8 @@ pub BadUnit is Shown {
 
 // Empty text is the unit of a pure number.
 pub fn parse(text: Str) -> Unit {
+  claim if succeeds { result.dimension.has_powers_within(max_power) }
+
   var tokens = tokenize(unicode.nfc(text))
   if tokens.is_empty() { return one }
   unit = read_expression(edit tokens)

@@ -1,0 +1,57 @@
+// The running totals for the evening.
+import unicode
+import ./rounds { Marked }
+import ./scores { Score }
+
+pub data Tally { rounds: Size = 0, total: Score = 0 }
+
+pub type Standings { tallies: Map<Text, Tally> = Map() }
+
+pub fn Standings.new() -> Standings { Standings {} }
+
+pub fn Standings.tally(self, player: Str) -> Tally { @tallies.get(player) else Tally {} }
+
+pub fn Standings.add_round(edit self, answers: [Marked]) {
+  // Each player gains their own score, and nobody else's.
+  claim every player: Text {
+    has_gained(old @tally(player), @tally(player), player, answers)
+  }
+
+  spec start = self
+  for at, marked in answers {
+    invariant every player: Text {
+      has_gained(start.tally(player), @tally(player), player, answers[..at])
+    }
+
+    before = @tally(marked.player)
+    @tallies[marked.player] = Tally {
+      rounds: before.rounds + 1,
+      total: before.total + marked.score,
+    }
+  }
+}
+
+spec fn has_gained(before: Tally, after: Tally, player: Str, answers: [Marked]) -> Bool {
+  after.rounds == before.rounds + answers.count(marked => marked.player == player)
+    and after.total
+      == before.total
+        + answers.sum(marked => if marked.player == player { marked.score } else { 0 })
+}
+
+pub data Row { place: Int, player: Text, tally: Tally }
+
+// Lower is better. Rounds come first, or skipping a round would beat any answer but an exact one.
+// Totals that look the same in the table count as a tie.
+fn Tally.rank(self) -> (Int, Int) { (-@rounds, scores.thousandths(@total)) }
+
+// Everyone who has been scored, leader first. Those who tie share a place.
+pub fn Standings.rows(self) -> List<Row> {
+  var rows = @tallies.map((player, tally) => Row {
+    place: 1 + @tallies.count((_, other) => other.rank() < tally.rank()),
+    player,
+    tally,
+  })
+
+  rows.sort_by(row => (row.place, unicode.name_key(row.player)))
+  rows
+}

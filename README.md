@@ -3,4 +3,4 @@
 A quiz server for a group of friends, who reach it with a plain line client such as `nc`.
 
     stet build
-    tmp/main --listen 127.0.0.1:9000
+    HOST_KEY=open-sesame tmp/main --listen 127.0.0.1:9000

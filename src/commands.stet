@@ -1,7 +1,7 @@
 // Reads a line from a client as a command.
 import unicode
 
-pub type Command = nothing_typed | join(name: Text) | quit
+pub type Command = nothing_typed | join(name: Text) | host(key: Text) | quit
 
 pub type BadLine = unprintable | unknown_command | usage(Text)
 
@@ -27,6 +27,8 @@ pub fn parse(bytes: [u8]) -> Command {
     ("", _) => :nothing_typed
     ("join", [name]) => :join(name)
     ("join", _) => fail BadLine.usage("join NAME")
+    ("host", []) => fail BadLine.usage("host KEY")
+    ("host", _) => :host(rest)
     ("quit", []) => :quit
     else => fail BadLine.unknown_command
   }

@@ -3,20 +3,24 @@ import cli
 import net
 import serving
 import sockets
+import server/config
+import ./room { Room }
 import ./server
 
 data Options is cli.Cli {
   listen: net.Address,  // where the host and the players connect, as HOST:PORT
 }
 
-// The exit code is 2 for a bad option, and 1 for any other failure.
+// HOST_KEY, in the environment, is what the host types to run the game.
+// The exit code is 2 for a bad option or a missing key, and 1 for any other failure.
 fn main() {
   Options { listen: address } = cli.read<Options>("estimation-duel")
+  host_key_hash = config.secret_hash("HOST_KEY")
   _serving = serving.begin()
   _ = sockets.until_signal([:term, :int], 5s, () => {
     listener = net.listen(address.host, address.port)
     port = net.LocalPort.of_conn(listener) else address.port.number()
     Console.line("listening on {address.line_with_port(port)}")
-    server.serve(listener)
+    server.serve(listener, Room.new(host_key_hash))
   })
 }

@@ -6,7 +6,7 @@ import server/scenarios { checkpoint, close, send_sigterm, write_bytes }
 const welcome = "Welcome to Estimation Duel. To play, type: join NAME\n"
 
 fn with_server(scenario: fn()) {
-  scenarios.run(main, settings: ["--listen", "127.0.0.1:8090"], scenario)
+  scenarios.run(main, settings: ["--listen", "127.0.0.1:8090", "HOST_KEY=open sesame"], scenario)
 }
 
 // Sends text on the named connection, which stays open, and returns what arrives within a second.
@@ -45,6 +45,22 @@ test "of those who ask for a name at once, just one gets it" with scenarios {
     replies = simulate(only: [], () => tasks.map_index(3, i => send("client-{i}", "join Ann\n")))
     expect replies.count(reply => reply.contains("Hello, Ann.")) == 1
     expect replies.count(reply => reply.contains("that name is taken")) == 2
+  })
+}
+
+test "the host needs the key, and gets one try for each connection" with scenarios {
+  with_server(() => {
+    _ = send("ann", "join Ann\n")
+    expect send("ann", "host open sesame\n") == "Refused: you're already in.\n"
+
+    reply = write_bytes("thief", "host open\nhost open sesame\n", 1s)
+    expect reply.bytes() == "{welcome}Refused: that isn't the host's key.\n"
+    expect reply.is_closed()
+
+    expect send("host", "host open sesame\n").contains("You're the host.")
+    expect send("host", "join Bo\n") == "Refused: you're already in.\n"
+    close("host")
+    expect receive("ann") == "The host is here.\nThe host left.\n"
   })
 }
 

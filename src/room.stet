@@ -1,6 +1,8 @@
 // Who is connected, what each of them may do, and what they're told. Nothing here waits: each call
 // leaves its messages in an outbox for the event loop.
+import sha256
 import unicode
+import server/auth_throttle
 import ./commands { Command }
 
 const max_players = 200
@@ -11,9 +13,11 @@ pub type ClientId = distinct Int
 // `text` is whole lines. If `is_last` is set, the connection is closed after it.
 pub data Message { to: List<ClientId>, text: Text, is_last: Bool = false }
 
-type Role = visitor | player(name: Text)
+// A visitor's `source` limits how fast keys can be guessed from its address.
+type Role = visitor(source: auth_throttle.Source) | player(name: Text) | host
 
 pub type Room {
+  host_key_hash: [u8; 32],
   roles: Map<ClientId, Role> = Map(),
   names: Set<Text> = Set(),  // The `name_key` of everyone who has joined this evening.
   outbox: Deque<Message> = Deque(),
@@ -32,17 +36,21 @@ Refusal is Shown {
   }
 }
 
-pub fn Room.new() -> Room { Room {} }
+pub fn Room.new(host_key_hash: [u8; 32]) -> Room { Room { host_key_hash } }
 
 pub fn Room.next_message(edit self) -> Message? { @outbox.pop_front() }
 
-pub fn Room.enter(edit self, client: ClientId) {
-  @roles[client] = :visitor
+pub fn Room.enter(edit self, client: ClientId, source: auth_throttle.Source) {
+  @roles[client] = :visitor(source)
   @tell(client, "Welcome to Estimation Duel. To play, type: join NAME")
 }
 
 pub fn Room.leave(edit self, client: ClientId) {
-  if @roles.swap_remove(client) is some(:player(name)) { @announce("{name} left.") }
+  match @roles.swap_remove(client) {
+    some(:player(name)) => @announce("{name} left.")
+    some(:host) => @announce("The host left.")
+    some(:visitor(_)) | none => {}
+  }
 }
 
 pub fn Room.hear(edit self, client: ClientId, line: [u8]) {
@@ -53,12 +61,13 @@ fn Room.run(edit self, client: ClientId, command: Command) {
   match command {
     :nothing_typed => {}
     :join(name) => @join(client, name)
+    :host(key) => @admit_host(client, key)
     :quit => @dismiss(client, "Goodbye.")
   }
 }
 
 fn Room.join(edit self, client: ClientId, name: Str) {
-  if @roles.get(client) is not some(:visitor) { fail Refusal.already_in }
+  if @roles.get(client) is not some(:visitor(_)) { fail Refusal.already_in }
   if not is_valid_name(name) { fail Refusal.bad_name }
   key = unicode.name_key(name)
   if @names.has(key) { fail Refusal.name_taken }
@@ -68,6 +77,23 @@ fn Room.join(edit self, client: ClientId, name: Str) {
   @announce("{name} joined.")
   @roles[client] = :player(name)
   @tell(client, "Hello, {name}.")
+}
+
+fn Room.admit_host(edit self, client: ClientId, key: Str) {
+  some(:visitor(source)) = @roles.get(client) else fail Refusal.already_in
+  outcome = auth_throttle.attempt(source.unless_long_token_text(key), () => {
+    if sha256.constant_time_eq(sha256.sha256(key), @host_key_hash) { some(()) } else { none }
+  })
+
+  match outcome {
+    :valid(_) => {
+      @announce("The host is here.")
+      @roles[client] = :host
+      @tell(client, "You're the host.")
+    }
+    :invalid => @dismiss(client, "Refused: that isn't the host's key.")
+    :try_later => @dismiss(client, "Refused: there have been too many wrong keys, so try later.")
+  }
 }
 
 // With an invisible character, a name could look just like someone else's.
@@ -84,7 +110,7 @@ pub fn Room.tell(edit self, client: ClientId, text: Str) {
 
 // Tells everyone who has joined.
 fn Room.announce(edit self, text: Str) {
-  to = @roles.filter_map((client, role) => if role is :visitor { none } else { client })
+  to = @roles.filter_map((client, role) => if role is :visitor(_) { none } else { client })
   @outbox.push_back(Message { to, text: "{text}\n" })
 }
 

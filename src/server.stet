@@ -4,6 +4,7 @@ import conns { Conns }
 import net
 import streams { LineReader }
 import tasks
+import server/auth_throttle
 import ./room { ClientId, Room }
 
 const max_line_bytes = 1024
@@ -23,8 +24,8 @@ type Server {
 }
 
 // Serves clients until the task is canceled.
-pub fn serve(listener: net.Conn) {
-  var server = Server { connections: Conns<ClientId>.new(limits), room: Room.new() }
+pub fn serve(listener: net.Conn, take room: Room) {
+  var server = Server { connections: Conns<ClientId>.new(limits), room }
   while not tasks.is_canceled() {
     server.connections.wait_and_accept([listener.id()])
     while server.connections.next() is some(event) { server.handle(take event) }
@@ -46,9 +47,10 @@ fn Server.handle(edit self, take event: conns.Event<ClientId>) {
 fn Server.accept(edit self, take socket: net.Conn) {
   @accepted_count += 1
   client = ClientId(@accepted_count)
+  source = auth_throttle.from_conn(socket)
   if not @connections.add(client, take socket) { return }
   @readers[client] = LineReader.new(max_line_bytes)
-  @room.enter(client)
+  @room.enter(client, source)
 }
 
 fn Server.receive(edit self, client: ClientId, take bytes: List<u8>) {

@@ -5,6 +5,7 @@ import socket
 import subprocess
 
 PORT = int(os.environ["PORT"])
+KEY = os.urandom(16).hex()
 
 
 class Client:
@@ -39,6 +40,7 @@ def play():
 
 server = subprocess.Popen(
     [os.environ["PROGRAM"], "--listen", f"127.0.0.1:{PORT}"],
+    env={**os.environ, "HOST_KEY": KEY},
     stdout=subprocess.PIPE,
 )
 try:

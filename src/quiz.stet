@@ -1,0 +1,68 @@
+// The evening's game: one round at a time, and the totals from those that have been revealed.
+import ./quantities { Quantity }
+import ./rounds { Results, Round }
+import ./standings { Standings }
+
+pub type Quiz {
+  pub readonly round: Round? = none,
+  pub readonly revealed_count: Size = 0,
+  pub readonly standings: Standings = Standings.new(),
+}
+
+pub type OutOfTurn = no_round | round_in_play | already_closed
+
+pub OutOfTurn is Shown {
+  fn text(self) -> Text {
+    match self {
+      :no_round => "no question is in play"
+      :round_in_play => "reveal or cancel this round first"
+      :already_closed => "this round is already closed"
+    }
+  }
+}
+
+pub fn Quiz.new() -> Quiz { Quiz {} }
+
+// The number of the round that's in play, or else of the next one.
+pub fn Quiz.round_number(self) -> Int { @revealed_count + 1 }
+
+pub fn Quiz.ask(edit self, question: Str, take truth: Quantity) {
+  // A new question never wipes out answers that are waiting for their reveal.
+  claim succeeds == (old @round is none)
+  claim if fails { identical(self, old self) }
+
+  if @round is not none { fail OutOfTurn.round_in_play }
+  @round = Round.new(question, truth)
+}
+
+// Returns true if it's the player's first answer in this round.
+pub fn Quiz.answer(edit self, player: Str, take guess: Quantity) -> Bool {
+  edit round = @round else fail OutOfTurn.no_round
+  is_first = not round.has_answer_from(player)
+  round.answer(player, guess)
+  is_first
+}
+
+pub fn Quiz.close(edit self) {
+  edit round = @round else fail OutOfTurn.no_round
+  if not round.is_open { fail OutOfTurn.already_closed }
+  round.close()
+}
+
+// Throws the round away unseen, as when the host has mistyped the true value.
+pub fn Quiz.cancel(edit self) {
+  if @round is none { fail OutOfTurn.no_round }
+  @round = none
+}
+
+pub fn Quiz.reveal_round(edit self) -> Results {
+  // The round is gone, so it can't be answered or counted again.
+  claim @round is none
+  claim succeeds == (old @round is not none)
+
+  round = @round.take() else fail OutOfTurn.no_round
+  results = round.unseal()
+  @standings.add_round(results.answers)
+  @revealed_count += 1
+  results
+}

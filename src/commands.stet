@@ -1,7 +1,18 @@
 // Reads a line from a client as a command.
 import unicode
+import ./quantities { Quantity }
 
-pub type Command = nothing_typed | join(name: Text) | host(key: Text) | quit
+pub type Command =
+  | nothing_typed
+  | join(name: Text)
+  | host(key: Text)
+  | answer(Quantity)
+  | for_host(HostCommand)
+  | status
+  | scores
+  | quit
+
+pub type HostCommand = ask(question: Text, truth: Quantity) | close | cancel | reveal_round
 
 pub type BadLine = unprintable | unknown_command | usage(Text)
 
@@ -21,7 +32,12 @@ pub fn parse(bytes: [u8]) -> Command {
   // Parts of a line are shown to others, whose terminals would obey a control character.
   if line.chars.any(char => char.is_unsafe_to_print()) { fail BadLine.unprintable }
 
-  (verb, after_verb) = unicode.trim(line).cut(' ')
+  trimmed = unicode.trim(line)
+  if trimmed.get(0) is some('0'..='9' | '.' | '+' | '-') {
+    return :answer(quantities.parse(trimmed))
+  }
+
+  (verb, after_verb) = trimmed.cut(' ')
   rest = (after_verb else "").trim()
   match (verb.lower_ascii()[..], rest.words().list()) {
     ("", _) => :nothing_typed
@@ -29,12 +45,37 @@ pub fn parse(bytes: [u8]) -> Command {
     ("join", _) => fail BadLine.usage("join NAME")
     ("host", []) => fail BadLine.usage("host KEY")
     ("host", _) => :host(rest)
+    ("answer", _) => :answer(quantities.parse(rest))
+    ("ask", _) => :for_host(parse_question(rest))
+    ("close", []) => :for_host(:close)
+    ("cancel", []) => :for_host(:cancel)
+    ("reveal", []) => :for_host(:reveal_round)
+    ("status", []) => :status
+    ("scores", []) => :scores
     ("quit", []) => :quit
     else => fail BadLine.unknown_command
   }
 }
 
-expect parse(" JOIN\tAnn ") == :join("Ann")
+// With a second `=`, as in "whale = 150 t = 1.5e5 kg", the question might give the value away.
+fn parse_question(text: Str) -> HostCommand {
+  if text.split('=').list() is [question, truth] and not question.is_blank() {
+    return :ask(question.trim(), quantities.parse(truth))
+  }
+
+  fail BadLine.usage("ask QUESTION = VALUE, with just one =")
+}
+
+expect parse(" JOIN\tAnn ") is :join("Ann")
+expect parse(each("answer -4 °C", "-4 °C")) is :answer(guess) and guess.typed == "-4 °C"
+
+expect parse("ask A whale? = 150 t") is :for_host(:ask("A whale?", truth))
+  and truth.typed == "150 t"
+
+expect parse(
+  each("ask A whale? 150 t", "ask = 150 t", "ask whale = 150 t = 1.5e5 kg")
+) fails :usage(_)
+
 expect parse("join") fails :usage(_)
 expect parse("join \u{1b}[2J") fails :unprintable
 expect parse([0xff]) fails :unprintable

@@ -3,7 +3,10 @@
 import sha256
 import unicode
 import server/auth_throttle
-import ./commands { Command }
+import ./commands { Command, HostCommand }
+import ./quantities { Quantity }
+import ./quiz { Quiz }
+import ./reports
 
 const max_players = 200
 const max_name_chars = 30
@@ -20,23 +23,27 @@ pub type Room {
   host_key_hash: [u8; 32],
   roles: Map<ClientId, Role> = Map(),
   names: Set<Text> = Set(),  // The `name_key` of everyone who has joined this evening.
+  quiz: Quiz,
   outbox: Deque<Message> = Deque(),
 }
 
-type Refusal = already_in | bad_name | name_taken | full
+type Refusal = not_in | already_in | bad_name | name_taken | full | not_host | host_answering
 
 Refusal is Shown {
   fn text(self) -> Text {
     match self {
+      :not_in => "first type: join NAME"
       :already_in => "you're already in"
       :bad_name => "a name is one word of at most {max_name_chars} visible characters"
       :name_taken => "that name is taken"
       :full => "the evening already has {max_players} players"
+      :not_host => "only the host can do that"
+      :host_answering => "the host knows the true value, and so can't answer"
     }
   }
 }
 
-pub fn Room.new(host_key_hash: [u8; 32]) -> Room { Room { host_key_hash } }
+pub fn Room.new(host_key_hash: [u8; 32]) -> Room { Room { host_key_hash, quiz: Quiz.new() } }
 
 pub fn Room.next_message(edit self) -> Message? { @outbox.pop_front() }
 
@@ -57,12 +64,59 @@ pub fn Room.hear(edit self, client: ClientId, line: [u8]) {
   @run(client, commands.parse(line)) catch refusal { @tell(client, "Refused: {refusal}.") }
 }
 
-fn Room.run(edit self, client: ClientId, command: Command) {
-  match command {
+fn Room.run(edit self, client: ClientId, take command: Command) {
+  match take command {
     :nothing_typed => {}
     :join(name) => @join(client, name)
     :host(key) => @admit_host(client, key)
+    :answer(guess) => @answer(client, guess)
+    :for_host(order) => {
+      if not @is_host(client) { fail Refusal.not_host }
+      @obey_host(order)
+    }
+    :status | :scores if not @is_in(client) => fail Refusal.not_in
+    :status => @tell(client, reports.status(@quiz))
+    :scores => @tell(client, reports.totals(@quiz.standings))
     :quit => @dismiss(client, "Goodbye.")
+  }
+}
+
+fn Room.is_in(self, client: ClientId) -> Bool { @roles.get(client) is some(:player(_) | :host) }
+
+fn Room.is_host(self, client: ClientId) -> Bool { @roles.get(client) is some(:host) }
+
+fn Room.answer(edit self, client: ClientId, take guess: Quantity) {
+  if @is_host(client) { fail Refusal.host_answering }
+  some(:player(name)) = @roles.get(client) else fail Refusal.not_in
+
+  // Only the first is announced, so that one player can't flood the others by changing it.
+  if @quiz.answer(name, guess) {
+    @announce("{name} has answered.", except: client)
+    @tell(client, "Your answer is sealed. You can change it until the round closes.")
+  } else {
+    @tell(client, "Your new answer is sealed.")
+  }
+}
+
+fn Room.obey_host(edit self, take order: HostCommand) {
+  number = @quiz.round_number()
+  match take order {
+    :ask(question, truth) => {
+      @quiz.ask(question, truth)
+      @announce("\n{reports.status(@quiz)}")
+    }
+    :close => {
+      @quiz.close()
+      @announce("Round {number} is closed.")
+    }
+    :cancel => {
+      @quiz.cancel()
+      @announce("Round {number} is canceled, and won't be scored.")
+    }
+    :reveal_round => {
+      results = @quiz.reveal_round()
+      @announce("\n{reports.results(number, results)}\n{reports.totals(@quiz.standings)}")
+    }
   }
 }
 
@@ -76,7 +130,7 @@ fn Room.join(edit self, client: ClientId, name: Str) {
   @names.add(key)
   @announce("{name} joined.")
   @roles[client] = :player(name)
-  @tell(client, "Hello, {name}.")
+  @tell(client, "Hello, {name}.\n{reports.status(@quiz)}")
 }
 
 fn Room.admit_host(edit self, client: ClientId, key: Str) {
@@ -89,7 +143,7 @@ fn Room.admit_host(edit self, client: ClientId, key: Str) {
     :valid(_) => {
       @announce("The host is here.")
       @roles[client] = :host
-      @tell(client, "You're the host.")
+      @tell(client, "You're the host.\n{reports.status(@quiz)}")
     }
     :invalid => @dismiss(client, "Refused: that isn't the host's key.")
     :try_later => @dismiss(client, "Refused: there have been too many wrong keys, so try later.")
@@ -109,8 +163,8 @@ pub fn Room.tell(edit self, client: ClientId, text: Str) {
 }
 
 // Tells everyone who has joined.
-fn Room.announce(edit self, text: Str) {
-  to = @roles.filter_map((client, role) => if role is :visitor(_) { none } else { client })
+fn Room.announce(edit self, text: Str, except: ClientId? = none) {
+  to = @roles.keys().filter(client => @is_in(client) and except != client)
   @outbox.push_back(Message { to, text: "{text}\n" })
 }
 

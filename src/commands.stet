@@ -5,6 +5,7 @@ import ./quantities { Quantity }
 pub type Command =
   | nothing_typed
   | join(name: Text)
+  | rejoin(name: Text, code: Text)
   | host(key: Text)
   | answer(Quantity)
   | for_host(HostCommand)
@@ -42,7 +43,9 @@ pub fn parse(bytes: [u8]) -> Command {
   match (verb.lower_ascii()[..], rest.words().list()) {
     ("", _) => :nothing_typed
     ("join", [name]) => :join(name)
-    ("join", _) => fail BadLine.usage("join NAME")
+    ("rejoin", [name, code]) => :rejoin(name, code)
+    ("rejoin", _) => fail BadLine.usage("rejoin NAME CODE")
+    ("join", _) => fail BadLine.usage("join NAME, where NAME is one word")
     ("host", []) => fail BadLine.usage("host KEY")
     ("host", _) => :host(rest)
     ("answer", _) => :answer(quantities.parse(rest))

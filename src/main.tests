@@ -153,6 +153,48 @@ test "players see each other join and leave, and a visitor sees neither" with sc
   })
 }
 
+// Joins, and returns the line that the player is told to come back with.
+fn join_for_code(connection: Str, name: Str) -> Text {
+  (_, rest) = send(connection, "join {name}\n").cut_text("come back with: ")
+  "{(rest else panic("no code")).lines()[0]}\n"
+}
+
+test "an answer and a total outlast a connection, and only the code gets them back" with scenarios {
+  with_whale_question(() => {
+    rejoin = join_for_code("cy", "Cy")
+    others_rejoin = join_for_code("di", "Di")
+    _ = send("cy", "15 t\n")
+    close("cy")
+
+    _ = receive("thief")
+    expect send("thief", "join cy\n").starts_with("Refused: that name is taken")
+    for line in [others_rejoin.replace("Di", "Cy"), "rejoin Cy 0\n", "rejoin Eve 0\n"] {
+      expect send("thief", line) == "Refused: that name and code don't match.\n"
+    }
+
+    expect send("di", rejoin).ends_with("Refused: you're already in.\n")
+    expect revealed_answers() == ["Cy 15 t 1.000 15 t"]
+
+    expect send("cy", rejoin.replace("Cy", "CY")).contains("Welcome back, Cy.")
+    _ = (send("host", "ask A minute? = 60 s\n"), send("cy", "100 min\n"), revealed_answers())
+    expect receive("cy").ends_with("  1  Cy           2  3.000\n")
+  })
+}
+
+test "rejoining takes over from a connection that's still open" with scenarios {
+  with_whale_question(() => {
+    rejoin = join_for_code("laptop", "Cy")
+    _ = (send("laptop", "1 kg\n"), receive("ann"))
+    expect send("phone", "{rejoin}15 t\n").ends_with("Your new answer is sealed.\n")
+
+    reply = write_bytes("laptop", "2 kg\n", 1s)
+    expect reply.bytes() == "You've rejoined from somewhere else.\n"
+    expect reply.is_closed()
+    expect receive("ann") == "Cy is back.\n"
+    expect revealed_answers() == ["Cy 15 t 1.000 15 t"]
+  })
+}
+
 test "a name has to be free and visible" with scenarios {
   with_server(() => {
     _ = (send("ann", "join Zoë\n"), receive("bo"))

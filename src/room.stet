@@ -1,5 +1,6 @@
 // Who is connected, what each of them may do, and what they're told. Nothing here waits: each call
 // leaves its messages in an outbox for the event loop.
+import codec
 import sha256
 import unicode
 import server/auth_throttle
@@ -19,15 +20,26 @@ pub data Message { to: List<ClientId>, text: Text, is_last: Bool = false }
 // A visitor's `source` limits how fast keys can be guessed from its address.
 type Role = visitor(source: auth_throttle.Source) | player(name: Text) | host
 
+// A player's place for the whole evening. Only someone who has its code can come back to it.
+data Seat { name: Text, code: Text }
+
 pub type Room {
   host_key_hash: [u8; 32],
   roles: Map<ClientId, Role> = Map(),
-  names: Set<Text> = Set(),  // The `name_key` of everyone who has joined this evening.
+  seats: Map<Text, Seat> = Map(),  // By the `name_key` of the name.
   quiz: Quiz,
   outbox: Deque<Message> = Deque(),
 }
 
-type Refusal = not_in | already_in | bad_name | name_taken | full | not_host | host_answering
+type Refusal =
+  | not_in
+  | already_in
+  | bad_name
+  | name_taken
+  | wrong_code
+  | full
+  | not_host
+  | host_answering
 
 Refusal is Shown {
   fn text(self) -> Text {
@@ -35,7 +47,8 @@ Refusal is Shown {
       :not_in => "first type: join NAME"
       :already_in => "you're already in"
       :bad_name => "a name is one word of at most {max_name_chars} visible characters"
-      :name_taken => "that name is taken"
+      :name_taken => "that name is taken; if it's yours, type: rejoin NAME CODE"
+      :wrong_code => "that name and code don't match"
       :full => "the evening already has {max_players} players"
       :not_host => "only the host can do that"
       :host_answering => "the host knows the true value, and so can't answer"
@@ -68,6 +81,7 @@ fn Room.run(edit self, client: ClientId, take command: Command) {
   match take command {
     :nothing_typed => {}
     :join(name) => @join(client, name)
+    :rejoin(name, code) => @rejoin(client, name, code)
     :host(key) => @admit_host(client, key)
     :answer(guess) => @answer(client, guess)
     :for_host(order) => {
@@ -124,13 +138,34 @@ fn Room.join(edit self, client: ClientId, name: Str) {
   if @roles.get(client) is not some(:visitor(_)) { fail Refusal.already_in }
   if not is_valid_name(name) { fail Refusal.bad_name }
   key = unicode.name_key(name)
-  if @names.has(key) { fail Refusal.name_taken }
-  if @names.size >= max_players { fail Refusal.full }
+  if @seats.has(key) { fail Refusal.name_taken }
+  if @seats.size >= max_players { fail Refusal.full }
 
-  @names.add(key)
+  code = codec.hex(Random.bytes(16))
+  @seats[key] = Seat { name, code }
   @announce("{name} joined.")
   @roles[client] = :player(name)
-  @tell(client, "Hello, {name}.\n{reports.status(@quiz)}")
+  @tell(client, "Hello, {name}. If you get cut off, come back with: rejoin {name} {code}")
+  @tell(client, reports.status(@quiz))
+}
+
+fn Room.rejoin(edit self, client: ClientId, typed_name: Str, code: Str) {
+  if @is_in(client) { fail Refusal.already_in }
+  seat = @seats.get(unicode.name_key(typed_name)) else fail Refusal.wrong_code
+  if not sha256.constant_time_eq(code, seat.code) { fail Refusal.wrong_code }
+
+  // The old connection may still look open, as when a laptop has gone to sleep.
+  name = copy seat.name
+  for other in @roles.keys() {
+    if @roles.get(other) is some(:player(its_name)) and its_name == name {
+      _ = @roles.swap_remove(other)
+      @dismiss(other, "You've rejoined from somewhere else.")
+    }
+  }
+
+  @announce("{name} is back.")
+  @roles[client] = :player(name)
+  @tell(client, "Welcome back, {name}.\n{reports.status(@quiz)}")
 }
 
 fn Room.admit_host(edit self, client: ClientId, key: Str) {

@@ -13,7 +13,11 @@ pub data Unit { log_size: F64, dimension: Dimension }
 pub Unit is vector
 
 // `large` is just k, M and G, so that "mt" and "ct" aren't read as fractions of a tonne.
-type Prefixes = metric | large | bare
+table Prefixes | mark: Str {
+  metric       | "*"
+  large        | "+"
+  bare         | ""
+}
 
 // Symbols are matched exactly, since mW isn't MW. Names may be in any case, and may add an s.
 data Entry { symbols: Str, names: Str, size: F64, dimension: Dimension, prefixes: Prefixes }
@@ -185,6 +189,22 @@ pub fn find(word: Str) -> Unit? {
   if by_symbol.get(word) is some(found) { return found }
   name = word.lower_ascii()
   by_name.get(name) else by_name.get(name.trim_suffix("s"))
+}
+
+// Lists the units of each dimension by their usual spellings, marked for the prefixes they take.
+pub fn listing() -> Map<Text, List<Text>> {
+  var groups = Map<Text, List<Text>>()
+  for entry in entries {
+    mark = entry.prefixes.mark
+    groups.get_or_insert(entry.dimension.describe(), [])
+      .push(match (entry.symbols.words().first(), entry.names.words().first()) {
+        (some(symbol), some(name)) if symbol != name => "{symbol}{mark} ({name})"
+        (some(word), _) | (none, some(word)) => "{word}{mark}"
+        (none, none) => panic("a unit has a symbol or a name")
+      })
+  }
+
+  groups
 }
 
 // For a word that `find` leaves out because it has several meanings, returns what to type instead.

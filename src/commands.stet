@@ -11,6 +11,8 @@ pub type Command =
   | for_host(HostCommand)
   | status
   | scores
+  | help
+  | units
   | quit
 
 pub type HostCommand = ask(question: Text, truth: Quantity) | close | cancel | reveal_round
@@ -21,7 +23,7 @@ pub BadLine is Shown {
   fn text(self) -> Text {
     match self {
       :unprintable => "a line has to be UTF-8 text with no control characters"
-      :unknown_command => "that isn't a command"
+      :unknown_command => "that isn't a command; for a list, type: help"
       :usage(form) => "the form is: {form}"
     }
   }
@@ -55,6 +57,8 @@ pub fn parse(bytes: [u8]) -> Command {
     ("reveal", []) => :for_host(:reveal_round)
     ("status", []) => :status
     ("scores", []) => :scores
+    ("help", _) => :help
+    ("units", _) => :units
     ("quit", []) => :quit
     else => fail BadLine.unknown_command
   }

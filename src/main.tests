@@ -3,7 +3,7 @@
 import tasks
 import server/scenarios { checkpoint, close, send_sigterm, write_bytes }
 
-const welcome = "Welcome to Estimation Duel. To play, type: join NAME\n"
+const welcome = "Welcome to Estimation Duel. Type join NAME to play, or help.\n"
 
 fn with_server(scenario: fn()) {
   scenarios.run(main, settings: ["--listen", "127.0.0.1:8090", "HOST_KEY=open sesame"], scenario)
@@ -76,7 +76,7 @@ test "a refusal says why, and the earlier answer stands" with scenarios {
     expect send("ann", "0.3 km\n5\n150 whales\n150 tons\n0 kg\n").lines() == [
       "Refused: your answer's dimension is length (m), but the question's is mass (kg).",
       "Refused: your answer's dimension is pure number (no unit), but the question's is mass (kg).",
-      "Refused: \"whales\" isn't a known unit.",
+      "Refused: \"whales\" isn't a known unit; for a list, type: units.",
       "Refused: \"tons\" has several meanings, so type tonne, us-ton or uk-ton.",
       "Refused: a value has to be above zero.",
     ]
@@ -234,8 +234,19 @@ test "a line may come in pieces, and one that's too long is skipped" with scenar
   with_server(() => {
     expect send("ann", "jo") == welcome
     expect send("ann", "in Ann\n").starts_with("Hello, Ann.")
-    expect send("ann", "{"x".repeat(3000)}quit\n\ndance\n").lines()
-      == ["Refused: a line can't be longer than 1024 bytes.", "Refused: that isn't a command."]
+    expect send("ann", "{"x".repeat(3000)}quit\n\ndance\n").lines() == [
+      "Refused: a line can't be longer than 1024 bytes.",
+      "Refused: that isn't a command; for a list, type: help.",
+    ]
+  })
+}
+
+test "anyone may ask for help, and for the units" with scenarios {
+  with_server(() => {
+    expect send("visitor", "help\n").contains("ask QUESTION = VALUE")
+    guide = send("visitor", "units\n")
+    expect guide.contains("mass (kg): g* (gram), t+ (tonne), lb (pound),")
+    expect guide.lines().all(line => line.char_count() <= 80)
   })
 }
 

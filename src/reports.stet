@@ -1,9 +1,48 @@
 // The longer texts that the room sends. None ends with a line break.
 import unicode
+import unicode/wrapping
+import ./catalog
 import ./quiz { Quiz }
 import ./rounds { Results }
 import ./scores
 import ./standings { Standings }
+
+pub const help = """
+  Estimate each quantity in any units. Your score is how many orders of magnitude
+  you miss by, so lower is better.
+  Players:
+    join NAME             take a seat for the evening
+    rejoin NAME CODE      come back after being cut off
+    150 t                 answer, or change your answer (or: answer 150 t)
+  The host:
+    host KEY              sign in
+    ask QUESTION = VALUE  start a round, as in: ask Mass of a blue whale? = 150 t
+    close                 stop taking answers
+    reveal                close the round, and show and score it
+    cancel                throw the round away unseen
+  Everyone:
+    status, scores        show the question again, or the totals
+    units, help, quit
+  """
+
+const unit_notes = """
+  * takes any SI prefix, as in km, µs, us or megawatts. + takes k, M and G.
+  Combine units as in km/h, miles per hour, kg m^2, cm³ or J/(kg K).
+  °C and °F (or degC and degF) work by themselves, and are scored as kelvin.
+  """
+
+pub const unit_guide: Text = describe_units()
+
+fn describe_units() -> Text {
+  var text = ""
+  for dimension, spellings in catalog.listing() {
+    lines =
+      wrapping.at_spaces("{dimension}: {spellings.join(", ")}", 76, part => F64(part.char_count()))
+    text.add("{lines.join("\n    ")}\n")
+  }
+
+  text + unit_notes
+}
 
 // The true value's units would hint at its size, so this only gives their dimension.
 pub fn status(quiz: Quiz) -> Text {

@@ -62,7 +62,7 @@ pub fn Room.next_message(edit self) -> Message? { @outbox.pop_front() }
 
 pub fn Room.enter(edit self, client: ClientId, source: auth_throttle.Source) {
   @roles[client] = :visitor(source)
-  @tell(client, "Welcome to Estimation Duel. To play, type: join NAME")
+  @tell(client, "Welcome to Estimation Duel. Type join NAME to play, or help.")
 }
 
 pub fn Room.leave(edit self, client: ClientId) {
@@ -91,6 +91,8 @@ fn Room.run(edit self, client: ClientId, take command: Command) {
     :status | :scores if not @is_in(client) => fail Refusal.not_in
     :status => @tell(client, reports.status(@quiz))
     :scores => @tell(client, reports.totals(@quiz.standings))
+    :help => @tell(client, reports.help)
+    :units => @tell(client, reports.unit_guide)
     :quit => @dismiss(client, "Goodbye.")
   }
 }

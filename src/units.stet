@@ -23,7 +23,7 @@ pub type BadUnit =
 pub BadUnit is Shown {
   fn text(self) -> Text {
     match self {
-      :unknown(word) => "\"{word}\" isn't a known unit"
+      :unknown(word) => "\"{word}\" isn't a known unit; for a list, type: units"
       :several_meanings(word, choices) => "\"{word}\" has several meanings, so type {choices}"
       :product_after_division => "a/b c can be read in two ways, so type a/(b c) or a c/b"
       :malformed => "those units can't be read; they should look like km/h, kg m^2 or J/(kg K)"

@@ -1,7 +1,7 @@
 // These tests run the real main on a simulated network and clock, so a wait takes no time and a
 // race can be repeated.
 import tasks
-import server/scenarios { checkpoint, close, send_sigterm, write_bytes }
+import server/scenarios { checkpoint, close, send_sigterm, wait, write_bytes }
 
 const welcome = "Welcome to Estimation Duel. Type join NAME to play, or help.\n"
 
@@ -247,6 +247,42 @@ test "anyone may ask for help, and for the units" with scenarios {
     guide = send("visitor", "units\n")
     expect guide.contains("mass (kg): g* (gram), t+ (tonne), lb (pound),")
     expect guide.lines().all(line => line.char_count() <= 80)
+  })
+}
+
+test "a web page's request is never read as commands" with scenarios {
+  with_whale_question(() => {
+    path = each("/", "/{"x".repeat(2000)}")
+    expect write_bytes("browser", "POST {path} HTTP/1.1\r\n\r\njoin Eve\n", 1s).is_closed()
+    expect receive("ann") == ""
+  })
+}
+
+test "a silent visitor is dropped, and a silent player isn't" with scenarios {
+  with_whale_question(() => {
+    _ = receive("visitor")
+    wait(110s)
+    expect not is_closed("visitor")
+    wait(20s)
+    expect is_closed("visitor")
+    wait(3h)
+    expect send("ann", "100 t\n").starts_with("Your answer is sealed.")
+  })
+}
+
+test "a player who floods the server and never reads is dropped, and play goes on" with scenarios {
+  with_whale_question(() => {
+    _ = write_bytes("bo", "15 t\n{"units\n".repeat(2000)}", 0s)
+    expect send("ann", "100 t\n").contains("Bo left.")
+    expect revealed_answers() == ["Ann 100 t 0.176 100 t", "Bo 15 t 1.000 15 t"]
+  })
+}
+
+test "a line that's cut off by a lost connection isn't an answer" with scenarios {
+  with_whale_question(() => {
+    _ = send("ann", "100 t\n150 kg")
+    close("ann")
+    expect revealed_answers() == ["Ann 100 t 0.176 100 t"]
   })
 }
 

@@ -74,7 +74,18 @@ pub fn Room.leave(edit self, client: ClientId) {
 }
 
 pub fn Room.hear(edit self, client: ClientId, line: [u8]) {
+  // Any web page can post to this port, and the lines of its body mustn't be taken for commands.
+  if not @is_in(client) and line.contains(" HTTP/1.") {
+    return @dismiss(client, "This isn't a web server. Connect with a line client, such as nc.")
+  }
+
   @run(client, commands.parse(line)) catch refusal { @tell(client, "Refused: {refusal}.") }
+}
+
+// A visitor's long line could be a web page's request, so that ends the connection.
+pub fn Room.refuse_long_line(edit self, client: ClientId, max_bytes: Int) {
+  text = "Refused: a line can't be longer than {max_bytes} bytes."
+  if @is_in(client) { @tell(client, text) } else { @dismiss(client, text) }
 }
 
 fn Room.run(edit self, client: ClientId, take command: Command) {
@@ -97,7 +108,7 @@ fn Room.run(edit self, client: ClientId, take command: Command) {
   }
 }
 
-fn Room.is_in(self, client: ClientId) -> Bool { @roles.get(client) is some(:player(_) | :host) }
+pub fn Room.is_in(self, client: ClientId) -> Bool { @roles.get(client) is some(:player(_) | :host) }
 
 fn Room.is_host(self, client: ClientId) -> Bool { @roles.get(client) is some(:host) }
 
@@ -195,7 +206,7 @@ fn is_valid_name(name: Str) -> Bool {
     )
 }
 
-pub fn Room.tell(edit self, client: ClientId, text: Str) {
+fn Room.tell(edit self, client: ClientId, text: Str) {
   @outbox.push_back(Message { to: [client], text: "{text}\n" })
 }
 
@@ -205,6 +216,6 @@ fn Room.announce(edit self, text: Str, except: ClientId? = none) {
   @outbox.push_back(Message { to, text: "{text}\n" })
 }
 
-fn Room.dismiss(edit self, client: ClientId, text: Str) {
+pub fn Room.dismiss(edit self, client: ClientId, text: Str) {
   @outbox.push_back(Message { to: [client], text: "{text}\n", is_last: true })
 }

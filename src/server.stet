@@ -9,6 +9,10 @@ import ./room { ClientId, Room }
 
 const max_line_bytes = 1024
 
+// Without this, connections that never say anything could take up every place.
+const time_to_join = 2m
+const check_interval = 10s
+
 const limits = conns.Limits {
   max_unsent_bytes: 1 << 20,
   max_connections: 500,
@@ -16,9 +20,11 @@ const limits = conns.Limits {
   write_timeout: 60s,
 }
 
+type Client { reader: LineReader, connected_at: MonotonicTime }
+
 type Server {
   connections: Conns<ClientId>,
-  readers: Map<ClientId, LineReader> = Map(),  // The clients that are still being listened to.
+  clients: Map<ClientId, Client> = Map(),  // Those that are still being listened to.
   accepted_count: Int = 0,
   room: Room,
 }
@@ -27,8 +33,9 @@ type Server {
 pub fn serve(listener: net.Conn, take room: Room) {
   var server = Server { connections: Conns<ClientId>.new(limits), room }
   while not tasks.is_canceled() {
-    server.connections.wait_and_accept([listener.id()])
+    tasks.limit_waits(check_interval, () => server.connections.wait_and_accept([listener.id()]))
     while server.connections.next() is some(event) { server.handle(take event) }
+    server.dismiss_lingerers()
   }
 }
 
@@ -49,23 +56,39 @@ fn Server.accept(edit self, take socket: net.Conn) {
   client = ClientId(@accepted_count)
   source = auth_throttle.from_conn(socket)
   if not @connections.add(client, take socket) { return }
-  @readers[client] = LineReader.new(max_line_bytes)
+  @clients[client] = Client {
+    reader: LineReader.new(max_line_bytes),
+    connected_at: Clock.monotonic(),
+  }
+
   @room.enter(client, source)
 }
 
 fn Server.receive(edit self, client: ClientId, take bytes: List<u8>) {
   var unread = bytes
   loop {
-    edit reader = @readers.get(client) else return
-    has_line = reader.next_from_buffer(edit unread, ended: false) catch _ {
-      @room.tell(client, "Refused: a line can't be longer than {max_line_bytes} bytes.")
+    edit sender = @clients.get(client) else return
+    has_line = sender.reader.next_from_buffer(edit unread, ended: false) catch _ {
+      @room.refuse_long_line(client, max_line_bytes)
+      @deliver()
       continue
     }
 
     if not has_line { return }
-    @room.hear(client, reader.line())
+    @room.hear(client, sender.reader.line())
     @deliver()
   }
+}
+
+fn Server.dismiss_lingerers(edit self) {
+  now = Clock.monotonic()
+  for id, client in @clients {
+    if now - client.connected_at >= time_to_join and not @room.is_in(id) {
+      @room.dismiss(id, "You didn't join in time. Connect again when you're ready.")
+    }
+  }
+
+  @deliver()
 }
 
 fn Server.deliver(edit self) {
@@ -85,6 +108,6 @@ fn Server.deliver(edit self) {
 // What's waiting to be written is still sent. It's harmless to call this twice.
 fn Server.disconnect(edit self, client: ClientId) {
   @connections.close(client)
-  _ = @readers.swap_remove(client)
+  _ = @clients.swap_remove(client)
   @room.leave(client)
 }

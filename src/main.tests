@@ -305,3 +305,17 @@ test "a shutdown doesn't wait for an idle client" with scenarios {
     expect is_closed("ann")
   })
 }
+
+test "a shutdown sends the totals, and nothing from the round in play" with scenarios {
+  with_whale_question(() => {
+    _ = (send("ann", "15 t\n"), send("host", "reveal\nask A day? = 24 h\n"), send("ann", "1 h\n"))
+    send_sigterm()
+    expect receive("ann").lines() == [
+      "",
+      "Totals (most rounds first, then lowest total):",
+      "  #  Player  Rounds  Total",
+      "  1  Ann          1  1.000",
+      "The server is stopping. Good night.",
+    ]
+  })
+}

@@ -73,6 +73,13 @@ pub fn Room.leave(edit self, client: ClientId) {
   }
 }
 
+// The totals aren't saved, so everyone gets them one last time. A round in play stays sealed.
+pub fn Room.end_evening(edit self) {
+  @announce("\n{reports.totals(@quiz.standings)}")
+  for client in @roles.keys() { @dismiss(client, "The server is stopping. Good night.") }
+  @roles.clear()
+}
+
 pub fn Room.hear(edit self, client: ClientId, line: [u8]) {
   // Any web page can post to this port, and the lines of its body mustn't be taken for commands.
   if not @is_in(client) and line.contains(" HTTP/1.") {

@@ -37,6 +37,18 @@ pub fn serve(listener: net.Conn, take room: Room) {
     while server.connections.next() is some(event) { server.handle(take event) }
     server.dismiss_lingerers()
   }
+
+  tasks.uncanceled(3s, () => server.shut_down())
+}
+
+// Sends the last messages, and waits for the connections to close or for the deadline to pass.
+fn Server.shut_down(edit self) {
+  @room.end_evening()
+  @deliver()
+  while not @connections.is_empty() and not tasks.is_canceled() {
+    @connections.wait()
+    while @connections.next() is not none {}
+  }
 }
 
 fn Server.handle(edit self, take event: conns.Event<ClientId>) {

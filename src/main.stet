@@ -4,8 +4,22 @@ import net
 import serving
 import sockets
 import server/config
+import ./quiz { Quiz }
 import ./room { Room }
+import ./rounds { Round }
 import ./server
+
+// There's one way to a sealed value, and it goes through the host's commands. The claims on
+// `Room.run` and `Room.obey_host` say that it's only taken for a `reveal` from the host.
+claim never uses rounds.opened except [Round.unseal]
+claim never uses Round.unseal except [Quiz.reveal_round]
+claim never uses Quiz.reveal_round except [Room.obey_host]
+claim never uses Room.obey_host except [Room.run]
+
+// Nor is there another way to start, close or cancel a round.
+claim never uses Quiz.ask except [Room.obey_host]
+claim never uses Quiz.close except [Room.obey_host]
+claim never uses Quiz.cancel except [Room.obey_host]
 
 data Options is cli.Cli {
   listen: net.Address,  // where the host and the players connect, as HOST:PORT

@@ -96,6 +96,8 @@ pub fn Room.refuse_long_line(edit self, client: ClientId, max_bytes: Int) {
 }
 
 fn Room.run(edit self, client: ClientId, take command: Command) {
+  claim if (old @roles).get(client) is not some(:host) { Room.obey_host never called }
+
   match take command {
     :nothing_typed => {}
     :join(name) => @join(client, name)
@@ -133,6 +135,8 @@ fn Room.answer(edit self, client: ClientId, take guess: Quantity) {
 }
 
 fn Room.obey_host(edit self, take order: HostCommand) {
+  claim if old order is not :reveal_round { Quiz.reveal_round never called }
+
   number = @quiz.round_number()
   match take order {
     :ask(question, truth) => {

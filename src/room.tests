@@ -1,0 +1,98 @@
+const host = ClientId(0)
+
+// The host, two players and a visitor. Their greetings, with the random codes, have been sent.
+fn full_room() -> Room {
+  var room = Room.new(sha256.sha256("key"))
+  for number, line in ["host key", "join Ann", "join Bo", ""] {
+    room.enter(ClientId(number), auth_throttle.unlimited())
+    room.hear(ClientId(number), line)
+  }
+
+  _ = room.take_messages()
+  room
+}
+
+fn Room.take_messages(edit self) -> List<Message> {
+  var messages = List<Message>()
+  while @next_message() is some(message) { messages.push(message) }
+  messages
+}
+
+type Sender = Int where 0 <= it <= 3
+type Figures = Int where 1 <= it <= 1_000_000
+type Exponent = Int where -300 <= it <= 300
+type Kind = mass | length
+
+table Measure | mass: Str | length: Str {
+  small       | "mg"      | "in"
+  base        | "kg"      | "m"
+  large       | "tonnes"  | "light years"
+}
+
+data Value { figures: Figures, exponent: Exponent, measure: Measure }
+
+// A value that differs between two worlds in everything but its dimension.
+data Secret { kind: Kind, values: [Value; 2] }
+
+fn Secret.typed(self, world: Int) -> Text {
+  Value { figures, exponent, measure } = @values[world]
+  "{figures}e{exponent} {if @kind is :mass { measure.mass } else { measure.length }}"
+}
+
+type Word = close | cancel | status | scores | help
+type Step = ask(Secret) | answer(Secret) | say(Word) | try_to_reveal
+
+fn Room.take_step(edit self, sender: ClientId, step: Step, world: Int) {
+  line = match step {
+    :ask(secret) => "ask How much? = {secret.typed(world)}"
+    :answer(secret) => secret.typed(world)
+    :say(word) => "{word.name}"
+    :try_to_reveal => if sender == host { "" } else { "reveal" }
+  }
+
+  @hear(sender, line)
+}
+
+// If anything that's sent depended on a value or its units, the two worlds would differ.
+test "until the reveal, everyone is sent the same whatever the values are" (
+  truth: Secret,
+  steps: List<(Sender, Step)>,
+) {
+  var one = full_room(), other = full_room()
+  opening: List<(Sender, Step)> = [(0, :ask(truth))]
+  for (sender, step) in opening + steps {
+    one.take_step(ClientId(sender), step, 0)
+    other.take_step(ClientId(sender), step, 1)
+    expect one.take_messages() == other.take_messages()
+  }
+
+  one.end_evening()
+  other.end_evening()
+  expect one.take_messages() == other.take_messages()
+}
+
+test "a refused question doesn't repeat its value" {
+  var room = full_room()
+  room.hear(
+    host,
+    "ask Whale? = {each("157 tons", "157 whales", "t 157", "157 t = 1 g", "157,0 t")}",
+  )
+  [message] = room.take_messages() else panic("there's one reply")
+  expect message.to == [host] and message.text.starts_with("Refused")
+  expect not message.text.contains("157")
+}
+
+test "whatever a player types, the round stays in play and others' terminals are safe" (
+  tail: List<u8>,
+) {
+  var room = full_room()
+  room.hear(host, "ask Whale? = 150 t")
+  start = each("", "1", "1 kg", "answer ", "join ", "rejoin Bo ", "ask ", "reveal")
+  room.hear(ClientId(each(1, 3)), concat([start, tail]))
+  expect room.quiz.round?.is_open == true
+
+  room.hear(host, "reveal")
+  for message in room.take_messages() {
+    expect message.text.chars.all(char => char == '\n' or not char.is_unsafe_to_print())
+  }
+}

@@ -8,6 +8,7 @@ import ./quiz { Quiz }
 import ./room { Room }
 import ./rounds { Round }
 import ./server
+import ./standings { Standings }
 
 // There's one way to a sealed value, and it goes through the host's commands. The claims on
 // `Room.run` and `Room.obey_host` say that it's only taken for a `reveal` from the host.
@@ -20,6 +21,9 @@ claim never uses Room.obey_host except [Room.run]
 claim never uses Quiz.ask except [Room.obey_host]
 claim never uses Quiz.close except [Room.obey_host]
 claim never uses Quiz.cancel except [Room.obey_host]
+
+// Only a reveal adds to the totals.
+claim never uses Standings.add_round except [Quiz.reveal_round]
 
 data Options is cli.Cli {
   listen: net.Address,  // where the host and the players connect, as HOST:PORT

@@ -60,6 +60,18 @@ pub fn Quiz.reveal_round(edit self) -> Results {
   claim @round is none
   claim succeeds == (old @round is not none)
 
+  // Each total grows by just what the results show for that player.
+  claim if succeeds {
+    every player: Text {
+      standings.has_gained(
+        (old @standings).tally(player),
+        @standings.tally(player),
+        player,
+        result.answers,
+      )
+    }
+  }
+
   round = @round.take() else fail OutOfTurn.no_round
   results = round.unseal()
   @standings.add_round(results.answers)

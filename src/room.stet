@@ -122,6 +122,11 @@ pub fn Room.is_in(self, client: ClientId) -> Bool { @roles.get(client) is some(:
 fn Room.is_host(self, client: ClientId) -> Bool { @roles.get(client) is some(:host) }
 
 fn Room.answer(edit self, client: ClientId, take guess: Quantity) {
+  // An answer only goes in under the name of the player who sent it.
+  claim before Quiz.answer(_, player, _) {
+    (old @roles).get(client) is some(:player(sender)) and sender == player
+  }
+
   if @is_host(client) { fail Refusal.host_answering }
   some(:player(name)) = @roles.get(client) else fail Refusal.not_in
 

@@ -76,6 +76,15 @@ pub data Marked { player: Text, typed: Text, converted: Text, score: Score }
 pub data Results { question: Text, truth: Text, answers: List<Marked> }
 
 pub fn Round.unseal(take self) -> Results {
+  // Every answer is in the results, under its player's name, with its score against the truth.
+  claim result.answers.size == (old @answers).size
+  claim every player, answer in old @answers {
+    any marked in result.answers {
+      marked.player == player
+        and marked.score == scores.score(opened(answer).log_size, opened(old @truth).log_size)
+    }
+  }
+
   truth = opened(@truth)
   var answers = @answers.map((player, answer) => mark(player, opened(answer), truth))
   answers.sort_by(marked => marked.score)

@@ -31,7 +31,7 @@ pub fn Standings.add_round(edit self, answers: [Marked]) {
   }
 }
 
-spec fn has_gained(before: Tally, after: Tally, player: Str, answers: [Marked]) -> Bool {
+pub spec fn has_gained(before: Tally, after: Tally, player: Str, answers: [Marked]) -> Bool {
   after.rounds == before.rounds + answers.count(marked => marked.player == player)
     and after.total
       == before.total

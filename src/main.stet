@@ -1,4 +1,6 @@
 // Estimation Duel: a quiz in which players estimate physical quantities, over plain lines of TCP.
+must only panic explicitly
+
 import cli
 import net
 import serving

@@ -40,7 +40,9 @@ pub fn parse(text: Str) -> Quantity {
     fail if scale.offset == 0 { BadQuantity.not_positive } else { BadQuantity.below_absolute_zero }
   }
 
-  Quantity { typed, log_size: size.log10() + scale.unit.log_size, scale }
+  log_size = LogSize.of(size.log10() + scale.unit.log_size)
+    else panic("a number and a unit each have a range")
+  Quantity { typed, log_size, scale }
 }
 
 const digit_or_point = ascii_set("0123456789.")
@@ -96,7 +98,7 @@ pub fn Quantity.dimension(self) -> Dimension { @scale.unit.dimension }
 
 // Writes this quantity in the units that `other` was typed in, to six significant figures.
 pub fn Quantity.in_units_of(self, other: Quantity) -> Text {
-  require @dimension() == other.dimension()
+  proved require @dimension() == other.dimension()
 
   log = @log_size - other.scale.unit.log_size
   offset = other.scale.offset

@@ -92,6 +92,8 @@ pub fn Round.unseal(take self) -> Results {
 }
 
 fn mark(player: Str, answer: Quantity, truth: Quantity) -> Marked {
+  proved require answer.dimension() == truth.dimension()
+
   Marked {
     player,
     typed: answer.typed,

@@ -25,10 +25,14 @@ pub fn Standings.add_round(edit self, answers: [Marked]) {
 
     before = @tally(marked.player)
     @tallies[marked.player] = Tally {
-      rounds: before.rounds + 1,
-      total: before.total + marked.score,
+      rounds: Size.of(before.rounds + 1) else too_many_rounds(),
+      total: before.total.checked_add(marked.score) else too_many_rounds(),
     }
   }
+}
+
+fn too_many_rounds() -> never {
+  panic("even the worst scores take billions of rounds to overflow")
 }
 
 pub spec fn has_gained(before: Tally, after: Tally, player: Str, answers: [Marked]) -> Bool {

@@ -88,6 +88,7 @@ fn continues_product(tokens: Deque<Token>) -> Bool {
   tokens.first() is some(:times | :word(_) | :open)
 }
 
+// allow(may-not-terminate): each level consumes a "(", and the server limits a line's length.
 fn read_expression(edit tokens: Deque<Token>) -> Unit {
   var unit = if tokens.first() is some(:over) { one } else { read_factor(edit tokens) }
   while continues_product(tokens) {

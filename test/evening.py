@@ -1,11 +1,14 @@
 #!/usr/bin/env python3
-"""Drives the built server over real sockets."""
+"""Drives the built server over real sockets, at its largest sizes."""
+import math
 import os
 import socket
 import subprocess
 
 PORT = int(os.environ["PORT"])
 KEY = os.urandom(16).hex()
+MAX_PLAYERS = 200
+MAX_LINE = 1024
 
 
 class Client:
@@ -26,16 +29,74 @@ class Client:
         return lines
 
 
-def play():
-    players = [Client() for _ in range(200)]
-    for number, player in enumerate(players):
-        player.send(f"join p{number}")
-    for number, player in enumerate(players):
-        player.read_until(f"Hello, p{number}.")
+def padded(start):
+    """Fills a line to the limit with units that cancel out."""
+    pairs = (MAX_LINE - 1 - len(start)) // len(" s s^-1")
+    return start + " s s^-1" * pairs
+
+
+def seat_players():
+    names = [f"{number:03}".ljust(30, "x") for number in range(MAX_PLAYERS)]
+    players = [Client() for _ in names]
+    for name, player in zip(names, players):
+        player.send(f"join {name}")
+    for name, player in zip(names, players):
+        player.read_until(f"Hello, {name}.")
 
     latecomer = Client()
     latecomer.send("join late")
     latecomer.read_until("Refused: the evening already has 200 players")
+    return names, players
+
+
+def play_largest_round(host, names, players):
+    host.send(padded("ask Mass of a blue whale? = 157 t"))
+    for number, player in enumerate(players):
+        player.read_until("Dimension: mass")
+        player.send(padded(f"{number + 1}e6 g"))
+    for player in players:
+        assert not any("157 t" in line or "e6 g" in line for line in player.read_until("Your answer"))
+
+    host.send("reveal")
+    scores = {name: abs(math.log10((number + 1) / 157)) for number, name in enumerate(names)}
+    for client in [host, *players]:
+        client.read_until("  Player")
+        rows = [line.split(None, 2) for line in client.read_until("Totals")[:-1]]
+        assert {row[0]: row[1] for row in rows} == {name: str(int(name[:3]) + 1) for name in names}
+
+        totals = [line.split() for line in client.read_until("  200")[1:]]
+        assert totals[0][1] == names[156]
+        assert all(abs(float(row[3]) - scores[row[1]]) < 0.000501 for row in totals)
+        assert len(totals) == MAX_PLAYERS
+
+
+def survive_abuse(host, players):
+    deaf, noisy, player = players[:3]
+    host.send("ask Height of Everest? = 8849 m")
+    player.read_until("Dimension: length")
+
+    deaf.send("scores\n" * 9000)
+    assert player.read_until("000")[-1].endswith(" left.")
+
+    noisy.send("1 " + "(" * 510 + "m" + ")" * 510)
+    noisy.read_until("Your answer is sealed")
+    noisy.send("x" * 20_000_000)
+    noisy.read_until("Refused: a line can't be longer")
+
+    player.send("8.849 km")
+    player.read_until("Your answer is sealed")
+    host.send("reveal")
+    player.read_until("  Player")
+    assert player.read_until("  002")[0].split()[1:4] == ["8849", "m", "0.000"]
+
+
+def play():
+    host = Client()
+    host.send(f"host {KEY}")
+    host.read_until("You're the host")
+    names, players = seat_players()
+    play_largest_round(host, names, players)
+    survive_abuse(host, players)
 
 
 server = subprocess.Popen(

@@ -42,11 +42,12 @@ const day = 24 * hour
 const year = 365.25 * day
 const us_gallon = 231 * inch * inch * inch
 const uk_gallon = 4.54609e-3
+const speed_of_light = 299_792_458.0
 const astronomical_unit = 149_597_870_700.0
 
 const entries: List<Entry> = [
   unit("g", "gram gramme", 1e-3, mass, :metric),
-  unit("t", "tonne", 1e3, mass, :large),
+  unit("t", "tonne metric-ton", 1e3, mass, :large),
   unit("lb lbs", "pound", pound, mass),
   unit("oz", "ounce", pound / 16, mass),
   unit("st", "stone", 14 * pound, mass),
@@ -63,7 +64,9 @@ const entries: List<Entry> = [
   unit("mi", "mile", mile, length),
   unit("nmi", "nautical-mile", 1852, length),
   unit("au AU", "", astronomical_unit, length),
-  unit("ly", "light-year lightyear", 299_792_458 * year, length, :large),
+  unit("", "light-second", speed_of_light, length),
+  unit("", "light-minute", speed_of_light * 60, length),
+  unit("ly", "light-year lightyear", speed_of_light * year, length, :large),
   unit("pc", "parsec", astronomical_unit * 648_000 / pi, length, :large),
   unit("s", "second sec", 1, time, :metric),
   unit("", "minute min", 60, time),

@@ -1,6 +1,5 @@
 // The longer texts that the room sends. None ends with a line break.
 import unicode
-import unicode/wrapping
 import ./catalog
 import ./quiz { Quiz }
 import ./rounds { Results }
@@ -27,7 +26,7 @@ pub const help = """
 
 const unit_notes = """
   * takes any SI prefix, as in km, µs, us or megawatts. + takes k, M and G.
-  Combine units as in km/h, miles per hour, kg m^2, cm³ or J/(kg K).
+  Combine units as in km/h, miles per hour, kg m^2, cm³, square feet or J/(kg K).
   °C and °F (or degC and degF) work by themselves, and are scored as kelvin.
   """
 
@@ -36,9 +35,17 @@ pub const unit_guide: Text = describe_units()
 fn describe_units() -> Text {
   var text = ""
   for dimension, spellings in catalog.listing() {
-    lines =
-      wrapping.at_spaces("{dimension}: {spellings.join(", ")}", 76, part => F64(part.char_count()))
-    text.add("{lines.join("\n    ")}\n")
+    var line = "{dimension}:"
+    for at, spelling in spellings {
+      if at > 0 { line.add(",") }
+      if line.char_count() + spelling.char_count() > 78 {
+        text.add("{replace(edit line, "   ")}\n")
+      }
+
+      line.add(" {spelling}")
+    }
+
+    text.add("{line}\n")
   }
 
   text + unit_notes

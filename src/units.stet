@@ -2,7 +2,7 @@
 //
 //     expression = [product] {("/" | "per") factor}
 //     product    = factor {["*" | "·"] factor}
-//     factor     = (word | "(" expression ")") ["^" integer | "²" | "³"]
+//     factor     = (word | "(" expression ")") ["^" integer | "²" | "³"] | ("square" | "cubic") word
 import unicode
 import ./catalog { Unit }
 import ./dimensions
@@ -43,7 +43,7 @@ pub fn parse(text: Str) -> Unit {
   checked(unit)
 }
 
-type Token = word(Text) | times | over | power(Int) | open | close
+type Token = word(Text) | times | over | power(Int) | power_of_next(Int) | open | close
 
 fn tokenize(text: Str) -> Deque<Token> {
   var tokens = Deque<Token>(), rest = text.trim_start()
@@ -65,7 +65,12 @@ fn tokenize(text: Str) -> Deque<Token> {
         if not is_letter(first) { fail BadUnit.malformed }
         (word, _) = unicode.split_prefix_where(rest, char => is_letter(char) or char == '-')
         size = word.size
-        if word == "per" { :over } else { :word(word) }
+        match word.lower_ascii()[..] {
+          "per" => :over
+          "square" | "sq" => :power_of_next(2)
+          "cubic" => :power_of_next(3)
+          else => :word(word)
+        }
       }
     })
 
@@ -85,7 +90,7 @@ fn skip(edit tokens: Deque<Token>, token: Token) -> Bool {
 }
 
 fn continues_product(tokens: Deque<Token>) -> Bool {
-  tokens.first() is some(:times | :word(_) | :open)
+  tokens.first() is some(:times | :word(_) | :power_of_next(_) | :open)
 }
 
 // allow(may-not-terminate): each level consumes a "(", and the server limits a line's length.
@@ -104,6 +109,10 @@ fn read_expression(edit tokens: Deque<Token>) -> Unit {
 fn read_factor(edit tokens: Deque<Token>) -> Unit {
   base = match tokens.pop_front() {
     some(:word(word)) => read_named(word, edit tokens)
+    some(:power_of_next(exponent)) => {
+      some(:word(word)) = tokens.pop_front() else fail BadUnit.malformed
+      return read_named(word, edit tokens) * F64(exponent)
+    }
     some(:open) => {
       inner = read_expression(edit tokens)
       if not skip(edit tokens, :close) { fail BadUnit.malformed }

@@ -10,7 +10,9 @@ expect reads_as(each("km/h", "km / h", "km h^-1", "kilometres per hour"), 1 / 3.
 expect reads_as(each("J", "N m", "N*m", "N·m", "kg m^2/s^2", "kg (m/s)²", "W s"), 1, energy)
 expect reads_as(each("m/s/s", "m/s^2", "m/(s s)"), 1, dimensions.acceleration)
 expect reads_as(each("/ms", "per ms", "kHz"), 1e3, frequency)
-expect reads_as("g/cm³", 1e3, mass - volume)
+expect reads_as(each("g/cm³", "metric tons per cubic metre"), 1e3, mass - volume)
+expect reads_as(each("square miles", "sq mi"), 2_589_988.110336, area)
+expect reads_as("light minutes", 17_987_547_480, length)
 expect reads_as("kJ/(kg K)", 1e3, energy - mass - temperature)
 expect reads_as("million km^2", 1e12, area)
 expect reads_as(each("nautical miles", "nautical-mile"), 1852, length)
@@ -21,6 +23,7 @@ expect reads_as("{"(".repeat(500)}m{")".repeat(500)}", 1, length)
 expect parse("kg whales") fails :unknown("whales")
 expect parse("light") fails :unknown("light")
 expect parse("m-") fails :unknown("m-")
+expect parse(each("square", "square m^2", "cubic (m)", "m square")) fails :malformed
 expect parse("tons") fails :several_meanings("tons", _)
 expect parse(each("J/kg K", "J/kg*K", "m/s (kg)")) fails :product_after_division
 expect parse(each("m/", "*m", "m*", "m**2", "m//s", "(m", "m)", "()", "/", "per")) fails :malformed

@@ -15,3 +15,21 @@
 5. My total is the sum of my scores, with each revealed round counted once.
 6. Only the host runs a round, and nobody else can answer under my name.
 7. A friend whose connection is slow, broken or full of junk doesn't stop the game for the rest of us.
+
+## Other rules
+- Everyone is told when a player first answers, but not when they change it.
+- A question can't contain `=`, since a second one might put the true value in the question.
+- A canceled round's number is used again. A new question is refused while a round is in play.
+- Scores are kept to a millionth and shown to a thousandth, so a total can differ in its last digit from the sum of the scores as shown. Players with the same number of rounds and the same total as shown share a place. Nobody is in the table until they've been scored.
+- Converted answers have six significant figures.
+- A value with no unit is a pure number. Angle is a dimension of its own, so `30` isn't an angle and rad/s isn't Hz.
+- Unit symbols are case-sensitive, and names aren't. A year is 365.25 days, and a month is a twelfth of that.
+- Text with several readings is refused: ton, gallon, pint, calorie, `J/kg K`, a number with a comma, and °C or °F beside another unit.
+- A number has to fit a 64-bit float. A unit's exponents have to be whole and within ±1000, and its size within 1e±1000 of the SI base units.
+- A name is one word of at most 30 visible characters, and case doesn't make it a different name. It's kept for the evening, so someone who loses their code has to join under another.
+- A player who leaves keeps their answer and total. Rejoining closes their old connection. Several connections may be signed in as the host.
+- An evening has at most 200 names, and 500 connections at once. Further connections wait.
+- A line has at most 1024 bytes with its ending, and has to be UTF-8 with no control characters but tabs. A last line with no ending is ignored.
+- Someone who hasn't joined sees nothing of the game. They're disconnected after two minutes, or for a wrong host key, a line that's too long or an HTTP request.
+- A connection is dropped if it's 1 MiB behind, reads nothing that's waiting for a minute, or carries nothing for 12 hours.
+- When the server stops, everyone is sent the totals, and a round in play is never revealed.

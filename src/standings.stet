@@ -17,12 +17,7 @@ pub fn Standings.add_round(edit self, answers: [Marked]) {
     has_gained(old @tally(player), @tally(player), player, answers)
   }
 
-  spec start = self
-  for at, marked in answers {
-    invariant every player: Text {
-      has_gained(start.tally(player), @tally(player), player, answers[..at])
-    }
-
+  for marked in answers {
     before = @tally(marked.player)
     @tallies[marked.player] = Tally {
       rounds: Size.of(before.rounds + 1) else too_many_rounds(),

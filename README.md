@@ -35,7 +35,7 @@ Values look like `0.3 km`, `93 million miles`, `9.8 m/s^2`, `4 kJ/(kg K)`, `8000
       2  Ann          1  0.301
 
 ## What's proved
-- A round's sealed answers and true value are opened only for a `reveal` from a connection that's signed in as the host, and that ends the round. Only such a connection can start, close or cancel one. That nothing leaks before a value is sealed, and the checks of the key and the codes, are only tested.
+- A round's sealed answers and true value are opened only for a `reveal` from a connection that's signed in as the host, and that ends the round. `ask`, `close` and `cancel` are also carried out only for the host. That nothing leaks before a value is sealed, and the checks of the key and the codes, are only tested.
 - A round accepts an answer exactly when it's open and the dimensions match. The answer goes in under its sender's name, and replaces only theirs. One that the round refuses changes nothing.
 - A reveal scores every answer that the round holds. A score is the distance between the logs of the answer and the truth, to a millionth. It's the same high or low, and zero when they're equal. Getting those logs from what was typed is only tested.
 - A reveal adds each player's own score to their total, and scores are added nowhere else.

@@ -23,6 +23,12 @@ claim never uses Room.obey_host except [Room.run]
 claim never uses Quiz.ask except [Room.obey_host]
 claim never uses Quiz.close except [Room.obey_host]
 claim never uses Quiz.cancel except [Room.obey_host]
+claim never uses Round.new except [Quiz.ask]
+claim never uses Round.close except [Quiz.close]
+
+// Every answer passes the claims that tie it to its sender.
+claim never uses Round.answer except [Quiz.answer]
+claim never uses Quiz.answer except [Room.answer]
 
 // Only a reveal adds to the totals.
 claim never uses Standings.add_round except [Quiz.reveal_round]

@@ -37,6 +37,8 @@ pub fn Quiz.ask(edit self, question: Str, take truth: Quantity) {
 
 // Returns true if it's the player's first answer in this round.
 pub fn Quiz.answer(edit self, player: Str, take guess: Quantity) -> Bool {
+  claim before Round.answer(_, name, _) { name == player }
+
   edit round = @round else fail OutOfTurn.no_round
   is_first = not round.has_answer_from(player)
   round.answer(player, guess)

@@ -9,12 +9,13 @@ import server/config
 import ./quiz { Quiz }
 import ./room { Room }
 import ./rounds { Round }
+import ./seals
 import ./server
 import ./standings { Standings }
 
 // There's one way to a sealed value, and it goes through the host's commands. The claims on
 // `Room.run` and `Room.obey_host` say that it's only taken for a `reveal` from the host.
-claim never uses rounds.opened except [Round.unseal]
+claim never uses seals.opened except [Round.unseal]
 claim never uses Round.unseal except [Quiz.reveal_round]
 claim never uses Quiz.reveal_round except [Room.obey_host]
 claim never uses Room.obey_host except [Room.run]

@@ -1,12 +1,9 @@
 // One question and its answers. They and the true value are sealed as they come in, and the only
-// code that opens a seal is `Round.unseal`, which uses the round up.
+// code that may open a seal is `Round.unseal`, which uses the round up.
 import ./dimensions { Dimension }
 import ./quantities { Quantity }
 import ./scores { Score }
-
-sealed Concealed
-
-fn opened(value: Concealed<Quantity>) -> read Quantity { reveal value }
+import ./seals { Concealed, conceal, opened }
 
 pub type Round {
   pub readonly question: Text,
@@ -32,7 +29,7 @@ pub BadAnswer is Shown {
 }
 
 pub fn Round.new(question: Str, take truth: Quantity) -> Round {
-  Round { question, dimension: truth.dimension(), truth: Concealed(truth) }
+  Round { question, dimension: truth.dimension(), truth: conceal(truth) }
 }
 
 pub fn Round.has_answer_from(self, player: Str) -> Bool { @answers.has(player) }
@@ -60,7 +57,7 @@ pub fn Round.answer(edit self, player: Str, take guess: Quantity) {
     fail BadAnswer.wrong_dimension(guess.dimension(), @dimension)
   }
 
-  @answers[player] = Concealed(guess)
+  @answers[player] = conceal(guess)
 }
 
 pub fn Round.close(edit self) {

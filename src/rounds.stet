@@ -15,6 +15,41 @@ pub type Round {
   // Every answer can be converted to the question's units.
   claim opened(@truth).dimension() == @dimension
   claim every _, answer in @answers { opened(answer).dimension() == @dimension }
+  // Nothing changes the question or the true value.
+  claim every method { @has_same_question(old self) }
+  // Nothing reopens a closed round, or changes its answers.
+  claim every method { old @is_open or identical(self, old self) }
+  // Only an answer changes the answers.
+  claim every method except [answer] { @has_same_answers(old self) }
+
+// These let claims see through the seals. They're never built, so no code can call them.
+pub spec fn Round.true_value(self) -> Quantity { opened(@truth) }
+
+pub spec fn Round.answer_from(self, player: Str) -> Quantity? { opened(try @answers.get(player)) }
+
+pub spec fn Round.has_same_question(self, other: Round) -> Bool {
+  @question == other.question and identical(@true_value(), other.true_value())
+}
+
+pub spec fn Round.has_same_answers(self, other: Round) -> Bool {
+  identical(@answers, other.answers)
+}
+
+// Whether this is an open round that has just this question and true value, and no answers.
+pub spec fn Round.is_new(self, question: Str, truth: Quantity) -> Bool {
+  @question == question and identical(@true_value(), truth) and @is_open and @answer_count() == 0
+}
+
+// Whether this is `before` with `guess` as the player's answer, and nothing else changed.
+pub spec fn Round.has_taken(self, before: Round, player: Str, guess: Quantity) -> Bool {
+  @has_same_question(before)
+    and @is_open == before.is_open
+    and @answer_from(player) is some(kept)
+    and identical(kept, guess)
+    and every other: Text {
+      other == player or identical(@answer_from(other), before.answer_from(other))
+    }
+}
 
 pub type BadAnswer = closed | wrong_dimension(given: Dimension, wanted: Dimension)
 
@@ -29,6 +64,8 @@ pub BadAnswer is Shown {
 }
 
 pub fn Round.new(question: Str, take truth: Quantity) -> Round {
+  claim result.is_new(question, old truth)
+
   Round { question, dimension: truth.dimension(), truth: conceal(truth) }
 }
 
@@ -40,17 +77,14 @@ pub fn Round.answer(edit self, player: Str, take guess: Quantity) {
   // Whether an answer is accepted doesn't depend on its size or the truth's.
   claim succeeds == (old @is_open and (old guess).dimension() == old @dimension)
   claim if fails { identical(self, old self) }
+  claim if succeeds { @has_taken(old self, player, old guess) }
 
-  // It replaces this player's answer, and changes nothing else.
-  claim if succeeds {
-    @answers.get(player) is some(kept) and identical(opened(kept), old guess)
+  // A refusal for the wrong dimension has both dimensions, the right way round.
+  claim if fails :wrong_dimension(given, wanted) {
+    given == (old guess).dimension() and wanted == @true_value().dimension()
   }
 
-  claim every other: Text {
-    other == player or identical(@answers.get(other), (old @answers).get(other))
-  }
-
-  claim identical(@truth, old @truth) and @is_open == old @is_open
+  claim fails :closed == not @is_open
 
   if not @is_open { fail BadAnswer.closed }
   if guess.dimension() != @dimension {
@@ -61,7 +95,7 @@ pub fn Round.answer(edit self, player: Str, take guess: Quantity) {
 }
 
 pub fn Round.close(edit self) {
-  claim not @is_open and identical(@answers, old @answers)
+  claim not @is_open
 
   @is_open = false
 }

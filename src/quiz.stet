@@ -105,6 +105,8 @@ pub fn Quiz.reveal_round(edit self) -> Results {
     identical(self, old self)
   }
 
+  claim if succeeds { old @round is some(round) and result.are_of(round) }
+
   // Each total grows by just what the results show for that player.
   claim if succeeds {
     every player: Text {

@@ -67,6 +67,20 @@ pub fn status(quiz: Quiz) -> Text {
 }
 
 pub fn results(round_number: Int, results: Results) -> Text {
+  claim result.starts_with(
+    "Round {round_number} revealed: {results.question}\nThe true value is {results.truth}.\n"
+  )
+
+  // Each answer has a row below the headings, with all of its cells in the right columns.
+  claim results.answers.is_empty() or any indented_table(rows, _) returned drawn {
+    result.ends_with(drawn)
+      and rows.size == results.answers.size + 1
+      and rows[0] == ["Player", "Converted", "Score", "Typed"]
+      and every at, marked in results.answers {
+        rows[at + 1] == [marked.player, marked.converted, scores.format(marked.score), marked.typed]
+      }
+  }
+
   heading = "Round {round_number} revealed: {results.question}\nThe true value is {results.truth}."
   if results.answers.is_empty() { return "{heading}\nNobody answered." }
 

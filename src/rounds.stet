@@ -106,24 +106,59 @@ pub data Marked { player: Text, typed: Text, converted: Text, score: Score }
 // The best answer comes first.
 pub data Results { question: Text, truth: Text, answers: List<Marked> }
 
-pub fn Round.unseal(take self) -> Results {
-  // Every answer is in the results, under its player's name, with its score against the truth.
-  claim result.answers.size == (old @answers).size
-  claim every player, answer in old @answers {
-    any marked in result.answers {
-      marked.player == player
-        and marked.score == scores.score(opened(answer).log_size, opened(old @truth).log_size)
+// Whether this has the answer as it was typed, in the truth's units, and with its score.
+spec fn Marked.shows(self, answer: Quantity, truth: Quantity) -> Bool {
+  opaque
+  answer.dimension() == truth.dimension()
+    and @typed == answer.typed
+    and @converted == answer.in_units_of(truth)
+    and @score == scores.score(answer.log_size, truth.log_size)
+}
+
+// Whether these are the round's question and true value, and each of its answers once, under its
+// player's name.
+pub spec fn Results.are_of(self, round: Round) -> Bool {
+  @question == round.question
+    and @truth == round.true_value().typed
+    and @answers.size == round.answer_count()
+    and (every player: Text {
+      @answers.count(marked => marked.player == player)
+        == if round.has_answer_from(player) { 1 } else { 0 }
+    })
+    and every marked in @answers {
+      round.answer_from(marked.player) is some(answer) and marked.shows(answer, round.true_value())
     }
+}
+
+pub fn Round.unseal(take self) -> Results {
+  claim result.are_of(old self)
+  claim every at in 1..result.answers.size {
+    result.answers[at - 1].score <= result.answers[at].score
   }
 
   truth = opened(@truth)
-  var answers = @answers.map((player, answer) => mark(player, opened(answer), truth))
+  var answers = List<Marked>()
+  for player, answer in @answers {
+    invariant answers.size + _rest.size() == @answers.size
+    invariant every name: Text {
+      answers.count(marked => marked.player == name)
+        == if @answers.has(name) and not _rest.has(name) { 1 } else { 0 }
+    }
+
+    invariant every marked in answers {
+      @answer_from(marked.player) is some(given) and marked.shows(given, truth)
+    }
+
+    answers.push(mark(player, opened(answer), truth))
+  }
+
   answers.sort_by(marked => marked.score)
   Results { question: @question, truth: truth.typed, answers }
 }
 
 fn mark(player: Str, answer: Quantity, truth: Quantity) -> Marked {
   proved require answer.dimension() == truth.dimension()
+  claim result.player == player and result.shows(answer, truth)
 
   Marked {
     player,

@@ -23,6 +23,8 @@ pub proof fn has_no_favored_side(low: LogSize, high: LogSize) {
 
 // A score as it's shown, to the nearest thousandth.
 pub fn thousandths(score: Score) -> Int {
+  claim -500 < result * 1000 - score <= 500
+
   score / 1000 + if score % 1000 >= 500 { 1 } else { 0 }
 }
 

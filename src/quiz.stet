@@ -95,6 +95,17 @@ pub fn Quiz.cancel(edit self) {
   @round = none
 }
 
+// Whether each player who had answered in `before` has gained one round and that answer's score,
+// and everyone else nothing.
+pub spec fn Quiz.has_scored(self, before: Quiz) -> Bool {
+  before.round is some(round) and every player: Text {
+    was = before.standings.tally(player)
+    now = @standings.tally(player)
+    now.rounds == was.rounds + (if round.has_answer_from(player) { 1 } else { 0 })
+      and now.total == was.total + round.score_of(player)
+  }
+}
+
 pub fn Quiz.reveal_round(edit self) -> Results {
   // The round is gone, so it can't be answered or counted again.
   claim @round is none
@@ -118,6 +129,9 @@ pub fn Quiz.reveal_round(edit self) -> Results {
       )
     }
   }
+
+  // Nobody is charged twice, for a round that they skipped, or for someone else's answer.
+  claim if succeeds { @has_scored(old self) }
 
   round = @round.take() else fail OutOfTurn.no_round
   results = round.unseal()

@@ -93,6 +93,17 @@ pub fn results(round_number: Int, results: Results) -> Text {
 }
 
 pub fn totals(standings: Standings) -> Text {
+  // Each ranked player has a row below the headings, with all of its cells in the right columns.
+  claim standings.rows().is_empty() or any indented_table(rows, _) returned drawn {
+    result.ends_with(drawn)
+      and rows.size == standings.rows().size + 1
+      and rows[0] == ["#", "Player", "Rounds", "Total"]
+      and every at, row in standings.rows() {
+        rows[at + 1]
+          == ["{row.place}", row.player, "{row.tally.rounds}", scores.format(row.tally.total)]
+      }
+  }
+
   ranked = standings.rows()
   if ranked.is_empty() { return "Nobody has a score yet." }
 

@@ -27,6 +27,11 @@ pub spec fn Round.true_value(self) -> Quantity { opened(@truth) }
 
 pub spec fn Round.answer_from(self, player: Str) -> Quantity? { opened(try @answers.get(player)) }
 
+pub spec fn Round.score_of(self, player: Str) -> Int {
+  answer = @answer_from(player) else return 0
+  scores.score(answer.log_size, @true_value().log_size)
+}
+
 pub spec fn Round.has_same_question(self, other: Round) -> Bool {
   @question == other.question and identical(@true_value(), other.true_value())
 }
@@ -132,6 +137,13 @@ pub spec fn Results.are_of(self, round: Round) -> Bool {
 
 pub fn Round.unseal(take self) -> Results {
   claim result.are_of(old self)
+  claim every player: Text {
+    result.answers.sum(marked => if marked.player == player { marked.score } else { 0 })
+      == (old self).score_of(player)
+  } by {
+    sum_of_equal_scores(result.answers, player, (old self).score_of(player))
+  }
+
   claim every at in 1..result.answers.size {
     result.answers[at - 1].score <= result.answers[at].score
   }
@@ -154,6 +166,15 @@ pub fn Round.unseal(take self) -> Results {
 
   answers.sort_by(marked => marked.score)
   Results { question: @question, truth: truth.typed, answers }
+}
+
+proof fn sum_of_equal_scores(answers: [Marked], player: Text, score: Int) {
+  require every marked in answers {
+    if marked.player == player { marked.score == score }
+  }
+
+  claim answers.sum(marked => if marked.player == player { marked.score } else { 0 })
+    == score * answers.count(marked => marked.player == player)
 }
 
 fn mark(player: Str, answer: Quantity, truth: Quantity) -> Marked {

@@ -43,8 +43,27 @@ pub data Row { place: Int, player: Text, tally: Tally }
 // Totals that look the same in the table count as a tie.
 fn Tally.rank(self) -> (Int, Int) { (-@rounds, scores.thousandths(@total)) }
 
+spec fn Tally.beats(self, other: Tally) -> Bool {
+  if @rounds != other.rounds { return @rounds > other.rounds }
+  scores.thousandths(@total) < scores.thousandths(other.total)
+}
+
 // Everyone who has been scored, leader first. Those who tie share a place.
 pub fn Standings.rows(self) -> List<Row> {
+  claim result.size == @tallies.size
+  claim every player, _ in @tallies {
+    any row in result { row.player == player }
+  }
+
+  claim every row in result { row.tally == @tally(row.player) }
+
+  // Nobody is placed level with or ahead of someone who did better.
+  claim every row in result {
+    every other in result { (row.place < other.place) == row.tally.beats(other.tally) }
+  }
+
+  claim every at in 1..result.size { result[at - 1].place <= result[at].place }
+
   var rows = @tallies.map((player, tally) => Row {
     place: 1 + @tallies.count((_, other) => other.rank() < tally.rank()),
     player,

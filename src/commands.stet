@@ -29,13 +29,39 @@ pub BadLine is Shown {
   }
 }
 
+// Whether `value` is what all of this text reads as.
+spec fn is_reading_of(value: Quantity, text: Str) -> Bool {
+  quantities.parse(text) returns reading and identical(value, reading)
+}
+
+// Whether the question is what's before the only `=`, and the true value is all that's after it.
+spec fn asks(text: Str, question: Str, truth: Quantity) -> Bool {
+  text.parts('=') is [before, after] and question == before.trim() and is_reading_of(truth, after)
+}
+
+// Whether the line has this command's word, and its value or key. It leaves out names and codes.
+spec fn Command.is_typed_in(self, line: Str) -> Bool {
+  (first, after) = line.cut(' ')
+  verb = first.lower_ascii()
+  rest = (after else "").trim()
+  match self {
+    :answer(guess) =>
+      is_reading_of(guess, line) or (verb == "answer" and is_reading_of(guess, rest))
+    :for_host(:ask(question, truth)) => verb == "ask" and asks(rest, question, truth)
+    :for_host(:close) => verb == "close"
+    :for_host(:cancel) => verb == "cancel"
+    :for_host(:reveal_round) => verb == "reveal"
+    :host(key) => verb == "host" and key == rest
+    :join(_) => verb == "join"
+    :rejoin(_, _) => verb == "rejoin"
+    :nothing_typed | :status | :scores | :help | :units | :quit => true
+  }
+}
+
 pub fn parse(bytes: [u8]) -> Command {
-  line = (bytes.utf8() else fail BadLine.unprintable).replace("\t", " ")
+  claim if succeeds { result.is_typed_in(clean(bytes)) }
 
-  // Parts of a line are shown to others, whose terminals would obey a control character.
-  if line.chars.any(char => char.is_unsafe_to_print()) { fail BadLine.unprintable }
-
-  trimmed = unicode.trim(line)
+  trimmed = clean(bytes)
   if trimmed.get(0) is some('0'..='9' | '.' | '+' | '-') {
     return :answer(quantities.parse(trimmed))
   }
@@ -64,8 +90,22 @@ pub fn parse(bytes: [u8]) -> Command {
   }
 }
 
+// Returns the line as text, with spaces for its tabs and none at either end.
+fn clean(bytes: [u8]) -> Text {
+  line = (bytes.utf8() else fail BadLine.unprintable).replace("\t", " ")
+
+  // Parts of a line are shown to others, whose terminals would obey a control character.
+  if line.chars.any(char => char.is_unsafe_to_print()) { fail BadLine.unprintable }
+
+  unicode.trim(line)
+}
+
 // With a second `=`, as in "whale = 150 t = 1.5e5 kg", the question might give the value away.
 fn parse_question(text: Str) -> HostCommand {
+  claim if succeeds {
+    result is :ask(question, truth) and asks(text, question, truth)
+  }
+
   if text.split('=').list() is [question, truth] and not question.is_blank() {
     return :ask(question.trim(), quantities.parse(truth))
   }

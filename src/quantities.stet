@@ -32,6 +32,8 @@ pub BadQuantity is Shown {
 }
 
 pub fn parse(text: Str) -> Quantity {
+  claim if succeeds { result.typed == text.trim() }
+
   typed = text.trim()
   (number, unit_text) = read_number(typed)
   scale = read_scale(unit_text.trim())

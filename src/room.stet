@@ -199,7 +199,9 @@ fn Room.rejoin(edit self, client: ClientId, typed_name: Str, code: Str) {
 
 fn Room.admit_host(edit self, client: ClientId, key: Str) {
   some(:visitor(source)) = @roles.get(client) else fail Refusal.already_in
-  outcome = auth_throttle.attempt(source.unless_long_token_text(key), () => {
+
+  // A long key isn't let off the limit, as a random token would be, since a person chose it.
+  outcome = auth_throttle.attempt(source, () => {
     if sha256.constant_time_eq(sha256.sha256(key), @host_key_hash) { some(()) } else { none }
   })
 

@@ -1,3 +1,6 @@
+import addr
+import tasks
+
 const host = ClientId(0)
 
 // The host, two players and a visitor. Their greetings, with the random codes, have been sent.
@@ -95,4 +98,24 @@ test "whatever a player types, the round stays in play and others' terminals are
   for message in room.take_messages() {
     expect message.text.chars.all(char => char == '\n' or not char.is_unsafe_to_print())
   }
+}
+
+// Connects from a public address, and returns the reply to this key.
+fn Room.try_key(edit self, key: Str) -> Text {
+  address = addr.parse("93.184.216.34") else panic("it's an address")
+  @enter(ClientId(9), auth_throttle.from_forwarded(address))
+  @hear(ClientId(9), "host {key}")
+  @take_messages().last()?.text else panic("there's a reply")
+}
+
+test "guessing the host's key is slowed down, however long the key is" {
+  key = each("sesame", "a passphrase that's easy to remember")
+  var room = Room.new(sha256.sha256(key))
+  for number in 0..30 {
+    expect room.try_key("{key}{number}") == "Refused: that isn't the host's key.\n"
+  }
+
+  expect room.try_key(key) == "Refused: there have been too many wrong keys, so try later.\n"
+  _ = tasks.sleep(1m)
+  expect room.try_key(key).starts_with("You're the host.")
 }

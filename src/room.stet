@@ -1,5 +1,7 @@
 // Who is connected, what each of them may do, and what they're told. Nothing here waits: each call
 // leaves its messages in an outbox for the event loop.
+part access
+
 import codec
 import sha256
 import unicode
@@ -30,6 +32,26 @@ pub type Room {
   quiz: Quiz,
   outbox: Deque<Message> = Deque(),
 }
+  // Each player has a seat, so nobody can join under their name, in any case of letters.
+  claim every key, seat in @seats { key == unicode.name_key(seat.name) }
+  claim every _, role in @roles {
+    if role is :player(name) {
+      @seats.get(unicode.name_key(name)) is some(seat) and seat.name == name
+    }
+  }
+  // No two connections play under one name.
+  claim every client, role in @roles {
+    every other: ClientId {
+      if role is :player(name) and @plays_as(other, name) { other == client }
+    }
+  }
+  // The host's key never changes, and nor does a seat or its code.
+  claim every method { @host_key_hash == old @host_key_hash }
+  claim every method {
+    every key, seat in old @seats { @seats.get(key) == seat }
+  }
+  // Only a line that asks for a role can give one, as the claims on these methods say.
+  claim every method except [hear, run, join, rejoin, admit_host] { @has_admitted_nobody(old self) }
 
 type Refusal =
   | not_in
@@ -56,7 +78,13 @@ Refusal is Shown {
   }
 }
 
-pub fn Room.new(host_key_hash: [u8; 32]) -> Room { Room { host_key_hash, quiz: Quiz.new() } }
+pub fn Room.new(host_key_hash: [u8; 32]) -> Room {
+  claim result.host_key_hash == host_key_hash
+    and result.roles.is_empty()
+    and result.seats.is_empty()
+
+  Room { host_key_hash, quiz: Quiz.new() }
+}
 
 pub fn Room.next_message(edit self) -> Message? { @outbox.pop_front() }
 
@@ -81,6 +109,9 @@ pub fn Room.end_evening(edit self) {
 }
 
 pub fn Room.hear(edit self, client: ClientId, line: [u8]) {
+  claim if commands.parse(line) returns command { @has_admitted_only(old self, client, command) }
+  claim if commands.parse(line) fails _ { @has_admitted_nobody(old self) }
+
   // Any web page can post to this port, and the lines of its body mustn't be taken for commands.
   if not @is_in(client) and line.contains(" HTTP/1.") {
     return @dismiss(client, "This isn't a web server. Connect with a line client, such as nc.")
@@ -97,6 +128,7 @@ pub fn Room.refuse_long_line(edit self, client: ClientId, max_bytes: Int) {
 
 fn Room.run(edit self, client: ClientId, take command: Command) {
   claim if (old @roles).get(client) is not some(:host) { Room.obey_host never called }
+  claim @has_admitted_only(old self, client, old command)
 
   match take command {
     :nothing_typed => {}
@@ -164,6 +196,21 @@ fn Room.obey_host(edit self, take order: HostCommand) {
 }
 
 fn Room.join(edit self, client: ClientId, name: Str) {
+  claim @has_admitted_only(old self, client, :join(name))
+  claim if succeeds { @plays_as(client, name) }
+  claim succeeds
+    == (old @roles.get(client) is some(:visitor(_))
+      and is_valid_name(name)
+      and not old @seats.has(unicode.name_key(name))
+      and old @seats.size < max_players)
+
+  // Its code can't be guessed.
+  claim if succeeds {
+    any Random.bytes(count) returned drawn {
+      count >= 16 and @seats.get(unicode.name_key(name))?.code == codec.hex(drawn)
+    }
+  }
+
   if @roles.get(client) is not some(:visitor(_)) { fail Refusal.already_in }
   if not is_valid_name(name) { fail Refusal.bad_name }
   key = unicode.name_key(name)
@@ -179,25 +226,42 @@ fn Room.join(edit self, client: ClientId, name: Str) {
 }
 
 fn Room.rejoin(edit self, client: ClientId, typed_name: Str, code: Str) {
+  claim @has_admitted_only(old self, client, :rejoin(typed_name, code))
+
+  // The right code always gets its seat back.
+  claim if not old @has_role(client)
+      and (old @seats).get(unicode.name_key(typed_name)) is some(seat)
+      and seat.code == code {
+    succeeds and @plays_as(client, seat.name)
+  }
+
   if @is_in(client) { fail Refusal.already_in }
   seat = @seats.get(unicode.name_key(typed_name)) else fail Refusal.wrong_code
   if not sha256.constant_time_eq(code, seat.code) { fail Refusal.wrong_code }
 
   // The old connection may still look open, as when a laptop has gone to sleep.
   name = copy seat.name
-  for other in @roles.keys() {
-    if @roles.get(other) is some(:player(its_name)) and its_name == name {
-      _ = @roles.swap_remove(other)
-      @dismiss(other, "You've rejoined from somewhere else.")
-    }
+  holder = @roles.keys()
+    .first_where(other => @roles.get(other) is some(:player(its_name)) and its_name == name)
+
+  prove every id: ClientId {
+    if @plays_as(id, name) { holder == id }
   }
 
+  if holder is some(other) {
+    _ = @roles.swap_remove(other)
+    @dismiss(other, "You've rejoined from somewhere else.")
+  }
+
+  prove every other: ClientId { not @plays_as(other, name) }
   @announce("{name} is back.")
   @roles[client] = :player(name)
   @tell(client, "Welcome back, {name}.\n{reports.status(@quiz)}")
 }
 
 fn Room.admit_host(edit self, client: ClientId, key: Str) {
+  claim @has_admitted_only(old self, client, :host(key))
+
   some(:visitor(source)) = @roles.get(client) else fail Refusal.already_in
 
   // A long key isn't let off the limit, as a random token would be, since a person chose it.

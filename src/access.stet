@@ -1,0 +1,40 @@
+// The rules on who a connection is, as the claims in room.stet use them. None of this is built.
+part of room
+
+spec fn Room.has_role(self, client: ClientId) -> Bool {
+  @roles.get(client) is some(role) and role is not :visitor(_)
+}
+
+spec fn Room.plays_as(self, client: ClientId, name: Str) -> Bool {
+  @roles.get(client) is some(:player(its_name)) and its_name == name
+}
+
+// Whether this command earns a connection this role: the host's key, a name that nobody has had, or
+// the code of the seat that has the name.
+spec fn Room.admits(self, command: Command, role: Role) -> Bool {
+  match (command, role) {
+    (:host(key), :host) => sha256.sha256(key) == @host_key_hash
+    (:join(name), :player(given)) => given == name and not @seats.has(unicode.name_key(name))
+    (:rejoin(name, code), :player(given)) =>
+      @seats.get(unicode.name_key(name)) is some(seat) and seat.code == code and seat.name == given
+    else => false
+  }
+}
+
+// Whether this connection has a role that it didn't have in `before`, other than a visitor's.
+spec fn Room.has_promoted(self, before: Room, client: ClientId) -> Bool {
+  @has_role(client) and not identical(@roles.get(client), before.roles.get(client))
+}
+
+// Whether nobody has a new role but `sender`, who wasn't in yet and whose command earned it.
+spec fn Room.has_admitted_only(self, before: Room, sender: ClientId, command: Command) -> Bool {
+  every client, role in @roles {
+    if @has_promoted(before, client) {
+      client == sender and not before.has_role(sender) and before.admits(command, role)
+    }
+  }
+}
+
+spec fn Room.has_admitted_nobody(self, before: Room) -> Bool {
+  every client: ClientId { not @has_promoted(before, client) }
+}

@@ -1,6 +1,6 @@
 // Who is connected, what each of them may do, and what they're told. Nothing here waits: each call
 // leaves its messages in an outbox for the event loop.
-part access
+part access, turns
 
 import codec
 import sha256
@@ -52,6 +52,8 @@ pub type Room {
   }
   // Only a line that asks for a role can give one, as the claims on these methods say.
   claim every method except [hear, run, join, rejoin, admit_host] { @has_admitted_nobody(old self) }
+  // Likewise, only an answer or a host's command changes the round or the totals.
+  claim every method except [hear, run, answer, obey_host] { identical(@quiz, old @quiz) }
 
 type Refusal =
   | not_in
@@ -109,8 +111,13 @@ pub fn Room.end_evening(edit self) {
 }
 
 pub fn Room.hear(edit self, client: ClientId, line: [u8]) {
-  claim if commands.parse(line) returns command { @has_admitted_only(old self, client, command) }
-  claim if commands.parse(line) fails _ { @has_admitted_nobody(old self) }
+  claim if commands.parse(line) returns command {
+    @has_admitted_only(old self, client, command) and @has_played(old self, client, command)
+  }
+
+  claim if commands.parse(line) fails _ {
+    @has_admitted_nobody(old self) and identical(@quiz, old @quiz)
+  }
 
   // Any web page can post to this port, and the lines of its body mustn't be taken for commands.
   if not @is_in(client) and line.contains(" HTTP/1.") {
@@ -129,6 +136,7 @@ pub fn Room.refuse_long_line(edit self, client: ClientId, max_bytes: Int) {
 fn Room.run(edit self, client: ClientId, take command: Command) {
   claim if (old @roles).get(client) is not some(:host) { Room.obey_host never called }
   claim @has_admitted_only(old self, client, old command)
+  claim @has_played(old self, client, old command)
 
   match take command {
     :nothing_typed => {}
@@ -159,6 +167,8 @@ fn Room.answer(edit self, client: ClientId, take guess: Quantity) {
     (old @roles).get(client) is some(:player(sender)) and sender == player
   }
 
+  claim @has_played(old self, client, :answer(old guess))
+
   if @is_host(client) { fail Refusal.host_answering }
   some(:player(name)) = @roles.get(client) else fail Refusal.not_in
 
@@ -173,6 +183,18 @@ fn Room.answer(edit self, client: ClientId, take guess: Quantity) {
 
 fn Room.obey_host(edit self, take order: HostCommand) {
   claim if old order is not :reveal_round { Quiz.reveal_round never called }
+  claim has_obeyed(@quiz, old @quiz, old order)
+
+  // Everyone is sent the results of the round that was in play, and the new totals.
+  claim if succeeds and old order is :reveal_round {
+    any Quiz.reveal_round returned results {
+      old @quiz.round is some(round)
+        and results.are_of(round)
+        and @has_just_announced(
+          "\n{reports.results(old @quiz.revealed_count + 1, results)}\n{reports.totals(@quiz.standings)}\n"
+        )
+    }
+  }
 
   number = @quiz.round_number()
   match take order {

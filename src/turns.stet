@@ -1,0 +1,31 @@
+// The rules on what a line does to the game, as the claims in room.stet use them. None of this is
+// built.
+part of room
+
+// Whether the game is just what this command from `sender` should have made of the one in `before`.
+spec fn Room.has_played(self, before: Room, sender: ClientId, command: Command) -> Bool {
+  match (before.roles.get(sender), command) {
+    (some(:player(name)), :answer(guess)) if before.quiz.accepts(guess) =>
+      @quiz.has_taken(before.quiz, name, guess) and @quiz.has_same_totals(before.quiz)
+    (some(:host), :for_host(order)) => has_obeyed(@quiz, before.quiz, order)
+    else => identical(@quiz, before.quiz)
+  }
+}
+
+spec fn has_obeyed(now: Quiz, before: Quiz, order: HostCommand) -> Bool {
+  match (order, before.round) {
+    (:ask(question, truth), none) =>
+      now.round is some(round) and round.is_new(question, truth) and now.has_same_totals(before)
+    (:close, some(round)) if round.is_open => now.has_closed(before) and now.has_same_totals(before)
+    (:cancel, some(_)) => now.round is none and now.has_same_totals(before)
+    (:reveal_round, some(_)) => now.round is none and now.has_scored(before)
+    else => identical(now, before)
+  }
+}
+
+// Whether the latest message goes to everyone who's in and nobody else, and has this text.
+spec fn Room.has_just_announced(self, text: [u8]) -> Bool {
+  @outbox.items().last() is some(message)
+    and message.text == text
+    and every client: ClientId { message.to.has(client) == @has_role(client) }
+}

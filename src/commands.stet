@@ -1,13 +1,13 @@
 // Reads a line from a client as a command.
 import unicode
-import ./quantities { Quantity }
+import ./seals { Sealed }
 
 pub type Command =
   | nothing_typed
   | join(name: Text)
   | rejoin(name: Text, code: Text)
   | host(key: Text)
-  | answer(Quantity)
+  | answer(Sealed)
   | for_host(HostCommand)
   | status
   | scores
@@ -15,7 +15,7 @@ pub type Command =
   | units
   | quit
 
-pub type HostCommand = ask(question: Text, truth: Quantity) | close | cancel | reveal_round
+pub type HostCommand = ask(question: Text, truth: Sealed) | close | cancel | reveal_round
 
 pub type BadLine = unprintable | unknown_command | usage(Text)
 
@@ -29,14 +29,9 @@ pub BadLine is Shown {
   }
 }
 
-// Whether `value` is what all of this text reads as.
-spec fn is_reading_of(value: Quantity, text: Str) -> Bool {
-  quantities.parse(text) returns reading and identical(value, reading)
-}
-
 // Whether the question is what's before the only `=`, and the true value is all that's after it.
-spec fn asks(text: Str, question: Str, truth: Quantity) -> Bool {
-  text.parts('=') is [before, after] and question == before.trim() and is_reading_of(truth, after)
+spec fn asks(text: Str, question: Str, truth: Sealed) -> Bool {
+  text.parts('=') is [before, after] and question == before.trim() and truth.is_reading_of(after)
 }
 
 // Whether the line has this command's word, and its value or key. It leaves out names and codes.
@@ -45,8 +40,7 @@ spec fn Command.is_typed_in(self, line: Str) -> Bool {
   verb = first.lower_ascii()
   rest = (after else "").trim()
   match self {
-    :answer(guess) =>
-      is_reading_of(guess, line) or (verb == "answer" and is_reading_of(guess, rest))
+    :answer(guess) => guess.is_reading_of(line) or (verb == "answer" and guess.is_reading_of(rest))
     :for_host(:ask(question, truth)) => verb == "ask" and asks(rest, question, truth)
     :for_host(:close) => verb == "close"
     :for_host(:cancel) => verb == "cancel"
@@ -62,9 +56,7 @@ pub fn parse(bytes: [u8]) -> Command {
   claim if succeeds { result.is_typed_in(clean(bytes)) }
 
   trimmed = clean(bytes)
-  if trimmed.get(0) is some('0'..='9' | '.' | '+' | '-') {
-    return :answer(quantities.parse(trimmed))
-  }
+  if trimmed.get(0) is some('0'..='9' | '.' | '+' | '-') { return :answer(Sealed.parse(trimmed)) }
 
   (verb, after_verb) = trimmed.cut(' ')
   rest = (after_verb else "").trim()
@@ -76,7 +68,7 @@ pub fn parse(bytes: [u8]) -> Command {
     ("join", _) => fail BadLine.usage("join NAME, where NAME is one word")
     ("host", []) => fail BadLine.usage("host KEY")
     ("host", _) => :host(rest)
-    ("answer", _) => :answer(quantities.parse(rest))
+    ("answer", _) => :answer(Sealed.parse(rest))
     ("ask", _) => :for_host(parse_question(rest))
     ("close", []) => :for_host(:close)
     ("cancel", []) => :for_host(:cancel)
@@ -107,17 +99,17 @@ fn parse_question(text: Str) -> HostCommand {
   }
 
   if text.split('=').list() is [question, truth] and not question.is_blank() {
-    return :ask(question.trim(), quantities.parse(truth))
+    return :ask(question.trim(), Sealed.parse(truth))
   }
 
   fail BadLine.usage("ask QUESTION = VALUE, with just one =")
 }
 
 expect parse(" JOIN\tAnn ") is :join("Ann")
-expect parse(each("answer -4 °C", "-4 °C")) is :answer(guess) and guess.typed == "-4 °C"
+expect parse(each("answer -4 °C", "-4 °C")) is :answer(guess) and guess.open().typed == "-4 °C"
 
 expect parse("ask A whale? = 150 t") is :for_host(:ask("A whale?", truth))
-  and truth.typed == "150 t"
+  and truth.open().typed == "150 t"
 
 expect parse(
   each("ask A whale? 150 t", "ask = 150 t", "ask whale = 150 t = 1.5e5 kg")

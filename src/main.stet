@@ -6,12 +6,16 @@ import net
 import serving
 import sockets
 import server/config
+import ./quantities
 import ./quiz { Quiz }
 import ./room { Room }
 import ./rounds { Round }
-import ./seals
+import ./seals { Sealed }
 import ./server
 import ./standings { Standings }
+
+// A value is never read without being sealed.
+claim never uses quantities.parse except [Sealed.parse]
 
 // There's one way to a sealed value, and it goes through the host's commands. The claims on
 // `Room.run` and `Room.obey_host` say that it's only taken for a `reveal` from the host.

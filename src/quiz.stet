@@ -1,6 +1,7 @@
 // The evening's game: one round at a time, and the totals from those that have been revealed.
 import ./quantities { Quantity }
 import ./rounds { Results, Round }
+import ./seals { Sealed }
 import ./standings { Standings }
 
 pub type Quiz {
@@ -37,11 +38,13 @@ pub fn Quiz.new() -> Quiz {
 // The number of the round that's in play, or else of the next one.
 pub fn Quiz.round_number(self) -> Int { @revealed_count + 1 }
 
-pub fn Quiz.ask(edit self, question: Str, take truth: Quantity) {
+pub fn Quiz.ask(edit self, question: Str, take truth: Sealed) {
   // A new question never wipes out answers that are waiting for their reveal.
   claim succeeds == (old @round is none)
   claim if fails { identical(self, old self) }
-  claim if succeeds { @round is some(round) and round.is_new(question, old truth) }
+  claim if succeeds {
+    @round is some(round) and round.is_new(question, (old truth).open())
+  }
 
   if @round is not none { fail OutOfTurn.round_in_play }
   @round = Round.new(question, truth)
@@ -56,11 +59,11 @@ pub spec fn Quiz.has_taken(self, before: Quiz, player: Str, guess: Quantity) -> 
 }
 
 // Returns true if it's the player's first answer in this round.
-pub fn Quiz.answer(edit self, player: Str, take guess: Quantity) -> Bool {
+pub fn Quiz.answer(edit self, player: Str, take guess: Sealed) -> Bool {
   claim before Round.answer(_, name, _) { name == player }
-  claim succeeds == (old self).accepts(old guess)
+  claim succeeds == (old self).accepts((old guess).open())
   claim if fails { identical(self, old self) }
-  claim if succeeds { @has_taken(old self, player, old guess) }
+  claim if succeeds { @has_taken(old self, player, (old guess).open()) }
 
   edit round = @round else fail OutOfTurn.no_round
   is_first = not round.has_answer_from(player)

@@ -1,4 +1,3 @@
-import ./quantities
 import ./standings { Tally }
 
 // In the model, every value is a power of ten, so a score is a difference of whole numbers.
@@ -14,7 +13,7 @@ table Measure | symbol: Str | kind: Str | exponent: Int {
 
 data Value { exponent: Exponent, measure: Measure }
 
-fn Value.quantity(self) -> Quantity { quantities.parse("1e{@exponent} {@measure.symbol}") }
+fn Value.quantity(self) -> Sealed { Sealed.parse("1e{@exponent} {@measure.symbol}") }
 
 fn Value.order(self) -> Int { @exponent + @measure.exponent }
 

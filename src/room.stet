@@ -7,9 +7,9 @@ import sha256
 import unicode
 import server/auth_throttle
 import ./commands { Command, HostCommand }
-import ./quantities { Quantity }
 import ./quiz { Quiz }
 import ./reports
+import ./seals { Sealed }
 
 const max_players = 200
 const max_name_chars = 30
@@ -161,7 +161,7 @@ pub fn Room.is_in(self, client: ClientId) -> Bool { @roles.get(client) is some(:
 
 fn Room.is_host(self, client: ClientId) -> Bool { @roles.get(client) is some(:host) }
 
-fn Room.answer(edit self, client: ClientId, take guess: Quantity) {
+fn Room.answer(edit self, client: ClientId, take guess: Sealed) {
   // An answer only goes in under the name of the player who sent it.
   claim before Quiz.answer(_, player, _) {
     (old @roles).get(client) is some(:player(sender)) and sender == player

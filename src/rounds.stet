@@ -1,20 +1,20 @@
-// One question and its answers. They and the true value are sealed as they come in, and the only
+// One question and its answers. They and the true value stay sealed, and the only
 // code that may open a seal is `Round.unseal`, which uses the round up.
 import ./dimensions { Dimension }
 import ./quantities { Quantity }
 import ./scores { Score }
-import ./seals { Concealed, conceal, opened }
+import ./seals { Sealed }
 
 pub type Round {
   pub readonly question: Text,
   pub readonly dimension: Dimension,
   pub readonly is_open: Bool = true,
-  truth: Concealed<Quantity>,
-  answers: Map<Text, Concealed<Quantity>> = Map(),  // By the player's name.
+  truth: Sealed,
+  answers: Map<Text, Sealed> = Map(),  // By the player's name.
 }
   // Every answer can be converted to the question's units.
-  claim opened(@truth).dimension() == @dimension
-  claim every _, answer in @answers { opened(answer).dimension() == @dimension }
+  claim @truth.dimension == @dimension
+  claim every _, answer in @answers { answer.dimension == @dimension }
   // Nothing changes the question or the true value.
   claim every method { @has_same_question(old self) }
   // Nothing reopens a closed round, or changes its answers.
@@ -23,9 +23,9 @@ pub type Round {
   claim every method except [answer] { @has_same_answers(old self) }
 
 // These let claims see through the seals. They're never built, so no code can call them.
-pub spec fn Round.true_value(self) -> Quantity { opened(@truth) }
+pub spec fn Round.true_value(self) -> Quantity { @truth.open() }
 
-pub spec fn Round.answer_from(self, player: Str) -> Quantity? { opened(try @answers.get(player)) }
+pub spec fn Round.answer_from(self, player: Str) -> Quantity? { (try @answers.get(player)).open() }
 
 pub spec fn Round.score_of(self, player: Str) -> Int {
   answer = @answer_from(player) else return 0
@@ -68,35 +68,33 @@ pub BadAnswer is Shown {
   }
 }
 
-pub fn Round.new(question: Str, take truth: Quantity) -> Round {
-  claim result.is_new(question, old truth)
+pub fn Round.new(question: Str, take truth: Sealed) -> Round {
+  claim result.is_new(question, (old truth).open())
 
-  Round { question, dimension: truth.dimension(), truth: conceal(truth) }
+  Round { question, dimension: truth.dimension, truth }
 }
 
 pub fn Round.has_answer_from(self, player: Str) -> Bool { @answers.has(player) }
 
 pub fn Round.answer_count(self) -> Size { @answers.size }
 
-pub fn Round.answer(edit self, player: Str, take guess: Quantity) {
+pub fn Round.answer(edit self, player: Str, take guess: Sealed) {
   // Whether an answer is accepted doesn't depend on its size or the truth's.
-  claim succeeds == (old @is_open and (old guess).dimension() == old @dimension)
+  claim succeeds == (old @is_open and (old guess).open().dimension() == old @dimension)
   claim if fails { identical(self, old self) }
-  claim if succeeds { @has_taken(old self, player, old guess) }
+  claim if succeeds { @has_taken(old self, player, (old guess).open()) }
 
   // A refusal for the wrong dimension has both dimensions, the right way round.
   claim if fails :wrong_dimension(given, wanted) {
-    given == (old guess).dimension() and wanted == @true_value().dimension()
+    given == (old guess).open().dimension() and wanted == @true_value().dimension()
   }
 
   claim fails :closed == not @is_open
 
   if not @is_open { fail BadAnswer.closed }
-  if guess.dimension() != @dimension {
-    fail BadAnswer.wrong_dimension(guess.dimension(), @dimension)
-  }
+  if guess.dimension != @dimension { fail BadAnswer.wrong_dimension(guess.dimension, @dimension) }
 
-  @answers[player] = conceal(guess)
+  @answers[player] = guess
 }
 
 pub fn Round.close(edit self) {
@@ -148,7 +146,7 @@ pub fn Round.unseal(take self) -> Results {
     result.answers[at - 1].score <= result.answers[at].score
   }
 
-  truth = opened(@truth)
+  truth = @truth.open()
   var answers = List<Marked>()
   for player, answer in @answers {
     invariant answers.size + _rest.size() == @answers.size
@@ -161,7 +159,7 @@ pub fn Round.unseal(take self) -> Results {
       @answer_from(marked.player) is some(given) and marked.shows(given, truth)
     }
 
-    answers.push(mark(player, opened(answer), truth))
+    answers.push(mark(player, answer.open(), truth))
   }
 
   answers.sort_by(marked => marked.score)

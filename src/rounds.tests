@@ -1,13 +1,12 @@
 import ./dimensions
-import ./quantities { parse }
 
-fn whale() -> Round { Round.new("Mass of a blue whale?", parse("150 t")) }
+fn whale() -> Round { Round.new("Mass of a blue whale?", Sealed.parse("150 t")) }
 
 test "each player's last answer is converted and scored, best first" {
   var round = whale()
-  round.answer("Ann", parse("1 kg"))
-  round.answer("Bo", parse("15000 kg"))
-  round.answer("Ann", parse("3e8 g"))
+  round.answer("Ann", Sealed.parse("1 kg"))
+  round.answer("Bo", Sealed.parse("15000 kg"))
+  round.answer("Ann", Sealed.parse("3e8 g"))
   expect round.unseal() == Results {
     question: "Mass of a blue whale?",
     truth: "150 t",
@@ -20,13 +19,13 @@ test "each player's last answer is converted and scored, best first" {
 
 test "an answer that's refused leaves the earlier one standing" {
   var round = whale()
-  round.answer("Ann", parse("100 t"))
-  expect round.answer("Ann", parse("0.3 km")) fails BadAnswer.wrong_dimension(
+  round.answer("Ann", Sealed.parse("100 t"))
+  expect round.answer("Ann", Sealed.parse("0.3 km")) fails BadAnswer.wrong_dimension(
     dimensions.length, dimensions.mass,
   )
 
   round.close()
-  expect round.answer(each("Ann", "Bo"), parse("150 t")) fails :closed
+  expect round.answer(each("Ann", "Bo"), Sealed.parse("150 t")) fails :closed
   expect round.unseal().answers.map(marked => marked.typed) == ["100 t"]
 }
 

@@ -1,13 +1,38 @@
-// The seal on a round's answers and true value. Only this module can write `reveal`, so the rest of
-// the program has to go through `opened`, whose callers src/main.stet limits. Add nothing here.
+// An answer or a true value, which is sealed as soon as it's read. Other modules can't compare it,
+// print it or look inside it, except by `Sealed.open`, whose callers src/main.stet limits. So
+// whatever they send can depend only on its dimension.
+import ./dimensions { Dimension }
 import ./quantities { Quantity }
 
-pub sealed Concealed
+sealed Concealed
 
-pub fn conceal(take value: Quantity) -> Concealed<Quantity> {
-  claim identical(opened(result), old value)
+fn opened(value: Concealed<Quantity>) -> read Quantity { reveal value }
 
-  Concealed(value)
+pub type Sealed { pub readonly dimension: Dimension, quantity: Concealed<Quantity> }
+  claim @dimension == opened(@quantity).dimension()
+
+pub fn Sealed.parse(text: Str) -> Sealed {
+  claim if succeeds { result.is_reading_of(text) }
+
+  seal(quantities.parse(text))
 }
 
-pub fn opened(value: Concealed<Quantity>) -> read Quantity { reveal value }
+fn seal(take quantity: Quantity) -> Sealed {
+  // Adding zero turns an exponent of -0 into 0, or its sign could tell Hz from /s.
+  Sealed { dimension: quantity.dimension() + dimensions.number, quantity: Concealed(quantity) }
+}
+
+pub fn Sealed.open(self) -> read Quantity { opened(@quantity) }
+
+// Whether this holds what all of the text reads as.
+pub spec fn Sealed.is_reading_of(self, text: Str) -> Bool {
+  quantities.parse(text) returns reading
+    and identical(@open(), reading)
+    and identical(self, seal(reading))
+}
+
+// Any two values of one dimension are the same outside their seals.
+pub proof fn shows_only_the_dimension(one: Quantity, other: Quantity) {
+  require one.dimension() == other.dimension()
+  claim identical(seal(one), Sealed { ..seal(other), quantity: seal(one).quantity })
+}

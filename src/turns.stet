@@ -5,8 +5,8 @@ part of room
 // Whether the game is just what this command from `sender` should have made of the one in `before`.
 spec fn Room.has_played(self, before: Room, sender: ClientId, command: Command) -> Bool {
   match (before.roles.get(sender), command) {
-    (some(:player(name)), :answer(guess)) if before.quiz.accepts(guess) =>
-      @quiz.has_taken(before.quiz, name, guess) and @quiz.has_same_totals(before.quiz)
+    (some(:player(name)), :answer(guess)) if before.quiz.accepts(guess.open()) =>
+      @quiz.has_taken(before.quiz, name, guess.open()) and @quiz.has_same_totals(before.quiz)
     (some(:host), :for_host(order)) => has_obeyed(@quiz, before.quiz, order)
     else => identical(@quiz, before.quiz)
   }
@@ -14,8 +14,9 @@ spec fn Room.has_played(self, before: Room, sender: ClientId, command: Command) 
 
 spec fn has_obeyed(now: Quiz, before: Quiz, order: HostCommand) -> Bool {
   match (order, before.round) {
-    (:ask(question, truth), none) =>
-      now.round is some(round) and round.is_new(question, truth) and now.has_same_totals(before)
+    (:ask(question, truth), none) => now.round is some(round)
+      and round.is_new(question, truth.open())
+      and now.has_same_totals(before)
     (:close, some(round)) if round.is_open => now.has_closed(before) and now.has_same_totals(before)
     (:cancel, some(_)) => now.round is none and now.has_same_totals(before)
     (:reveal_round, some(_)) => now.round is none and now.has_scored(before)

@@ -2,6 +2,7 @@
 must only panic explicitly
 
 import cli
+import conns { Conns }
 import net
 import serving
 import sockets
@@ -38,6 +39,10 @@ claim never uses Quiz.answer except [Room.answer]
 // Only a reveal adds to the totals.
 claim never uses Standings.add_round except [Quiz.reveal_round]
 
+// Every line and every message passes the event loop's claims on whose it is.
+claim never uses Room.hear except [server.Server.handle]
+claim never uses Conns.send except [server.Server.deliver]
+
 data Options is cli.Cli {
   listen: net.Address,  // where the host and the players connect, as HOST:PORT
 }
@@ -45,6 +50,10 @@ data Options is cli.Cli {
 // HOST_KEY, in the environment, is what the host types to run the game.
 // The exit code is 2 for a bad option or a missing key, and 1 for any other failure.
 fn main() {
+  claim before Room.new(hash) {
+    any config.secret_hash(name) returned given { name == "HOST_KEY" and given == hash }
+  }
+
   Options { listen: address } = cli.read<Options>("estimation-duel")
   host_key_hash = config.secret_hash("HOST_KEY")
   _serving = serving.begin()

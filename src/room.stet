@@ -51,9 +51,11 @@ pub type Room {
     every key, seat in old @seats { @seats.get(key) == seat }
   }
   // Only a line that asks for a role can give one, as the claims on these methods say.
-  claim every method except [hear, run, join, rejoin, admit_host] { @has_admitted_nobody(old self) }
+  claim every method except [hear, respond, run, join, rejoin, admit_host] {
+    @has_admitted_nobody(old self)
+  }
   // Likewise, only an answer or a host's command changes the round or the totals.
-  claim every method except [hear, run, answer, obey_host] { identical(@quiz, old @quiz) }
+  claim every method except [hear, respond, run, answer, obey_host] { identical(@quiz, old @quiz) }
 
 type Refusal =
   | not_in
@@ -119,12 +121,33 @@ pub fn Room.hear(edit self, client: ClientId, line: [u8]) {
     @has_admitted_nobody(old self) and identical(@quiz, old @quiz)
   }
 
+  // The line has the value unsealed. So once it's been read, nothing but its command has any
+  // effect.
+  claim before Room.respond(room, sender, command) {
+    identical(room, old self)
+      and sender == client
+      and commands.parse(line) returns typed
+      and identical(command, typed)
+  }
+
+  claim if old @has_role(client) and commands.parse(line) returns _ {
+    any Room.respond(room, _, _) returned _ { identical(self, room) }
+  }
+
   // Any web page can post to this port, and the lines of its body mustn't be taken for commands.
   if not @is_in(client) and line.contains(" HTTP/1.") {
     return @dismiss(client, "This isn't a web server. Connect with a line client, such as nc.")
   }
 
-  @run(client, commands.parse(line)) catch refusal { @tell(client, "Refused: {refusal}.") }
+  command = commands.parse(line) catch refusal { return @tell(client, "Refused: {refusal}.") }
+  @respond(client, command)
+}
+
+fn Room.respond(edit self, client: ClientId, take command: Command) {
+  claim @has_admitted_only(old self, client, old command)
+  claim @has_played(old self, client, old command)
+
+  @run(client, command) catch refusal { @tell(client, "Refused: {refusal}.") }
 }
 
 // A visitor's long line could be a web page's request, so that ends the connection.

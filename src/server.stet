@@ -31,6 +31,8 @@ type Server {
 
 // Serves clients until the task is canceled.
 pub fn serve(listener: net.Conn, take room: Room) {
+  claim never uses Room.new  // The evening never starts again.
+
   var server = Server { connections: Conns<ClientId>.new(limits), room }
   while not tasks.is_canceled() {
     tasks.limit_waits(check_interval, () => server.connections.wait_and_accept([listener.id()]))
@@ -52,6 +54,9 @@ fn Server.shut_down(edit self) {
 }
 
 fn Server.handle(edit self, take event: conns.Event<ClientId>) {
+  // A line is only ever taken as coming from the connection that has just sent something.
+  claim before Room.hear(_, sender, _) { old event is :data(client, _) and sender == client }
+
   match take event {
     :accepted(socket, _) => @accept(take socket)
     :data(client, bytes) => @receive(client, bytes)
@@ -104,6 +109,13 @@ fn Server.dismiss_lingerers(edit self) {
 }
 
 fn Server.deliver(edit self) {
+  // A connection is only sent the room's messages, and only those that are addressed to it.
+  claim before Conns<ClientId>.send(_, client, bytes) {
+    last Room.next_message returned some(message)
+      and message.to.has(client)
+      and bytes == message.text
+  }
+
   while @room.next_message() is some(message) {
     for client in message.to {
       // A client that's this far behind is dropped, so that it never sees a game with gaps in it.

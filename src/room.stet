@@ -325,12 +325,16 @@ fn Room.admit_host(edit self, client: ClientId, key: Str) {
   }
 }
 
-// With an invisible character, a name could look just like someone else's.
 fn is_valid_name(name: Str) -> Bool {
-  name.char_count() <= max_name_chars
-    and name.chars.all(
-      char => unicode.is_printable(char) and not unicode.is_default_ignorable(char)
-    )
+  name.char_count() <= max_name_chars and name.chars.all(char => is_visible(char))
+}
+
+// Unicode counts this as a symbol, but it's drawn as a space.
+const blank_braille = '\u{2800}'
+
+// With an invisible character, a name could look just like someone else's.
+fn is_visible(char: Char) -> Bool {
+  unicode.is_printable(char) and not unicode.is_default_ignorable(char) and char != blank_braille
 }
 
 fn Room.tell(edit self, client: ClientId, text: Str) {

@@ -42,3 +42,12 @@ test "any value that's accepted can be shown" (number: F64, tail: Text) {
   quantity = parse("{number}{each(tail[..], " Qm^33", " qm^33", " °F")}") catch _ { return }
   expect not quantity.in_units_of(quantity).is_empty()
 }
+
+type Fifths = Int where -54 <= it <= 10_000
+
+// Every 5 °C is a whole number of °F, so both readings are exact.
+test "a temperature reads the same on every scale" (fifths: Fifths) {
+  (celsius, fahrenheit) = ("{fifths * 5} °C", "{fifths * 9 + 32} °F")
+  expect convert(celsius, "°F") == fahrenheit and convert(fahrenheit, "°C") == celsius
+  expect 10.0.pow(parse(fahrenheit).log_size).is_near(F64(fifths * 5) + 273.15, 1e-6)
+}

@@ -64,3 +64,39 @@ test "any text is read or refused" (choices: List<u8>, tail: Text) {
   unit = parse(text + each("", tail)) catch _ { return }
   expect unit.log_size.is_finite()
 }
+
+// The catalog's tests name a unit's dimension by the same constant as the catalog does.
+test "each derived unit is its standard product of base units" {
+  (unit, product) = each(
+    ("ha", "hm^2"),
+    ("L", "dm^3"),
+    ("Hz", "s^-1"),
+    ("kph", "km h^-1"),
+    ("N", "kg m s^-2"),
+    ("Pa", "kg m^-1 s^-2"),
+    ("J", "kg m^2 s^-2"),
+    ("W", "kg m^2 s^-3"),
+    ("C", "A s"),
+    ("V", "kg m^2 s^-3 A^-1"),
+    ("ohm", "kg m^2 s^-3 A^-2"),
+    ("F", "kg^-1 m^-2 s^4 A^2"),
+    ("T", "kg s^-2 A^-1"),
+  )
+  expected = parse(product)
+  expect reads_as(unit, 10.0.pow(expected.log_size), expected.dimension)
+}
+
+test "each base unit has a dimension of its own" {
+  for (symbol, name) in [
+    ("kg", "mass"),
+    ("m", "length"),
+    ("s", "time"),
+    ("A", "electric current"),
+    ("K", "temperature"),
+    ("mol", "amount of substance"),
+    ("cd", "luminous intensity"),
+    ("rad", "angle"),
+  ] {
+    expect parse(symbol).dimension.describe() == "{name} ({symbol})"
+  }
+}

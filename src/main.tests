@@ -320,3 +320,74 @@ test "a shutdown sends the totals, and nothing from the round in play" with scen
     ]
   })
 }
+
+// The claims cover the room. This adds the event loop, which has each line before it's sealed.
+test "until the reveal, every connection is sent the same bytes whatever the values"
+    with scenarios {
+  (truth, first, second) = each(("150 t", "150 t", "1 g"), ("2e-9 lb", "7 Gt", "2e-9 pounds"))
+  with_server(() => {
+    _ = (send("host", "host open sesame\n"), send("ann", "join Ann\n"), send("bo", "join Bo\n"))
+    _ = (receive("host"), receive("ann"), receive("visitor"))
+    question = "\nRound 1: How much?\nDimension: mass (kg). Any units will do.\n"
+    expect send("host", "ask How much? = {truth}\n") == question
+    expect send("ann", "{first}\n{second}\n{first}{" ".repeat(1024)}\n") == question + """
+      Your answer is sealed. You can change it until the round closes.
+      Your new answer is sealed.
+      Refused: a line can't be longer than 1024 bytes.
+
+      """
+
+    // This leaves a value in the line reader as the connection ends.
+    _ = send("ann", first)
+    close("ann")
+    news = "Ann has answered.\nAnn left.\nRound 1 is closed.\n"
+    expect send("host", "close\n") == news
+    expect receive("bo") == question + news
+    expect receive("visitor") == ""
+  })
+}
+
+test "of those who rejoin as one player at once, just one can answer" with scenarios {
+  with_whale_question(() => {
+    rejoin = join_for_code("laptop", "Cy")
+    phones = ["phone-1", "phone-2", "phone-3"]
+    replies = simulate(only: [], () => tasks.map(phones, phone => send(phone, rejoin)))
+    expect replies.all(reply => reply.contains("Welcome back, Cy."))
+    expect is_closed("laptop")
+
+    ousted = "You've rejoined from somewhere else."
+    var holders = List<Text>()
+    for at, phone in phones {
+      if not replies[at].contains(ousted) and not receive(phone).contains(ousted) {
+        holders.push(phone)
+      }
+    }
+
+    expect holders.size == 1
+    _ = send(holders[0], "15 t\n")
+    expect revealed_answers() == ["Cy 15 t 1.000 15 t"]
+  })
+}
+
+test "a player who stops reading holds nobody up, and is dropped after a minute" with scenarios {
+  with_whale_question(() => {
+    // The replies are more than the network holds, and well short of the limit on a backlog.
+    _ = write_bytes("bo", "15 t\n{"units\n".repeat(100)}", 0s)
+    expect send("ann", "100 t\n").contains("Your answer is sealed.")
+    wait(50s)
+    expect receive("ann") == ""
+    wait(20s)
+    expect receive("ann") == "Bo left.\n"
+    expect revealed_answers() == ["Ann 100 t 0.176 100 t", "Bo 15 t 1.000 15 t"]
+  })
+}
+
+test "a connection that carries nothing for 12 hours is dropped" with scenarios {
+  with_server(() => {
+    _ = send("ann", "join Ann\n")
+    wait(12h - 1m)
+    expect not is_closed("ann")
+    wait(2m)
+    expect is_closed("ann")
+  })
+}

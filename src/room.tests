@@ -119,3 +119,64 @@ test "guessing the host's key is slowed down, however long the key is" {
   _ = tasks.sleep(1m)
   expect room.try_key(key).starts_with("You're the host.")
 }
+
+type Name = ann | bo | cy
+
+type Visit =
+  | connect
+  | leave
+  | join(Name)
+  | rejoin(name: Name, with_code_of: Name)
+  | sign_in
+  | play_round
+  | say(Word)
+
+// The claims say that it takes a code to get a seat back, but not who gets to see one.
+test "a code is sent once, to its owner alone, and a visitor overhears nothing" (
+  visits: List<(Sender, Visit)>,
+) {
+  var room = Room.new(sha256.sha256("key")), codes = Map<Name, Text>()
+  var sent = List<Message>(), owners = Map<Name, ClientId>()
+  for number in 0..4 { room.enter(ClientId(number), auth_throttle.unlimited()) }
+  _ = room.take_messages()
+
+  for (sender, visit) in visits {
+    client = ClientId(sender)
+    match visit {
+      :connect => room.enter(client, auth_throttle.unlimited())
+      :leave => room.leave(client)
+      :join(name) => {
+        room.hear(client, "join {name.name}")
+        if not codes.has(name) and room.seats.get(name.name) is some(seat) {
+          codes[name] = seat.code
+          owners[name] = client
+        }
+      }
+      :rejoin(name, owner) => room.hear(client, "rejoin {name.name} {codes.get(owner) else "0"}")
+      :sign_in => room.hear(client, "host key")
+      :play_round => for line in ["ask Whale? = 150 t", "1 t", "reveal"] { room.hear(client, line) }
+      :say(word) => room.hear(client, word.name)
+    }
+
+    for message in room.take_messages() {
+      expect message.is_last or message.to.all(hearer => hearer == client or room.is_in(hearer))
+      sent.push(message)
+    }
+  }
+
+  for name, code in codes {
+    hearers = sent.filter(message => message.text.contains(code)).flat_map(message => message.to)
+    expect hearers == [owners[name]]
+  }
+}
+
+// A value that's refused is never sealed, and it may be only a slip away from the real one.
+test "no refusal repeats a value's figures" (tail: Text) {
+  var room = full_room()
+  (sender, start) = each((0, "ask Whale? = "), (1, ""), (1, "answer "), (3, ""), (3, "ask Why? = "))
+  middle = each("", " ", " t", " t/", " m^", "e", ",", " = ", " °C ")
+  room.hear(ClientId(sender), "{start}{each("", "-", "t ")}86753{middle}{tail}")
+  for message in room.take_messages().filter(message => message.text.starts_with("Refused")) {
+    expect message.to == [ClientId(sender)] and not message.text.contains("86753")
+  }
+}

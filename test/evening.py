@@ -2,6 +2,7 @@
 """Drives the built server over real sockets, at its largest sizes."""
 import math
 import os
+import select
 import socket
 import subprocess
 
@@ -9,6 +10,7 @@ PORT = int(os.environ["PORT"])
 KEY = os.urandom(16).hex()
 MAX_PLAYERS = 200
 MAX_LINE = 1024
+MAX_CONNECTIONS = 500
 
 
 class Client:
@@ -18,6 +20,10 @@ class Client:
 
     def send(self, line):
         self.socket.sendall(f"{line}\n".encode())
+
+    def close(self):
+        self.input.close()
+        self.socket.close()
 
     def read_until(self, start):
         """Returns the lines up to and including the first that begins with `start`."""
@@ -46,6 +52,7 @@ def seat_players():
     latecomer = Client()
     latecomer.send("join late")
     latecomer.read_until("Refused: the evening already has 200 players")
+    latecomer.close()
     return names, players
 
 
@@ -68,6 +75,27 @@ def play_largest_round(host, names, players):
         assert totals[0][1] == names[156]
         assert all(abs(float(row[3]) - scores[row[1]]) < 0.000501 for row in totals)
         assert len(totals) == MAX_PLAYERS
+
+
+def survive_a_crowd(host, players):
+    """Fills every place with silent visitors. Play goes on, and one more waits for a place."""
+    visitors = [Client() for _ in range(MAX_CONNECTIONS - 1 - len(players))]
+    for visitor in visitors:
+        visitor.read_until("Welcome")
+
+    waiting = Client()
+    host.send("ask A day? = 24 h")
+    players[0].read_until("Dimension: time")
+    players[0].send("1 d")
+    players[0].read_until("Your answer is sealed")
+    host.send("cancel")
+    players[0].read_until("Round 2 is canceled")
+    assert not select.select([waiting.socket], [], [], 0.2)[0]
+
+    visitors.pop().close()
+    waiting.read_until("Welcome")
+    for visitor in [*visitors, waiting]:
+        visitor.close()
 
 
 def survive_abuse(host, players):
@@ -96,6 +124,7 @@ def play():
     host.read_until("You're the host")
     names, players = seat_players()
     play_largest_round(host, names, players)
+    survive_a_crowd(host, players)
     survive_abuse(host, players)
 
 

@@ -18,12 +18,13 @@ import ./standings { Standings }
 // A value is never read without being sealed.
 claim never uses quantities.parse except [Sealed.parse]
 
-// There's one way to a sealed value, and it goes through the host's commands. The claims on
-// `Room.run` and `Room.obey_host` say that it's only taken for a `reveal` from the host.
+// There's one way to a sealed value, and it goes through the host's commands. A claim on
+// `Room.hear` says that it's only taken for a `reveal` from the host.
 claim never uses seals.opened except [Round.unseal]
 claim never uses Round.unseal except [Quiz.reveal_round]
 claim never uses Quiz.reveal_round except [Room.obey_host]
 claim never uses Room.obey_host except [Room.run]
+claim never uses Room.run except [Room.hear]
 
 // Nor is there another way to start, close or cancel a round.
 claim never uses Quiz.ask except [Room.obey_host]

@@ -9,6 +9,7 @@ import server/auth_throttle
 import ./commands { Command, HostCommand }
 import ./quiz { Quiz }
 import ./reports
+import ./rounds { Round }
 import ./seals { Sealed }
 
 const max_players = 200
@@ -93,6 +94,8 @@ pub fn Room.new(host_key_hash: [u8; 32]) -> Room {
 pub fn Room.next_message(edit self) -> Message? { @outbox.pop_front() }
 
 pub fn Room.enter(edit self, client: ClientId, source: auth_throttle.Source) {
+  claim not @has_role(client)
+
   @roles[client] = :visitor(source)
   @tell(client, "Welcome to Estimation Duel. Type join NAME to play, or help.")
 }
@@ -119,6 +122,12 @@ pub fn Room.hear(edit self, client: ClientId, line: [u8]) {
 
   claim if commands.parse(line) fails _ {
     @has_admitted_nobody(old self) and identical(@quiz, old @quiz)
+  }
+
+  // A seal is only opened for a line from the host that says `reveal`.
+  claim before Round.unseal(_) {
+    (old @roles).get(client) is some(:host)
+      and commands.parse(line) returns :for_host(:reveal_round)
   }
 
   // The line has the value unsealed. So once it's been read, nothing but its command has any

@@ -155,6 +155,7 @@ pub fn Round.unseal(take self) -> Results {
         == if @answers.has(name) and not _rest.has(name) { 1 } else { 0 }
     }
 
+    // Each row so far shows its own player's answer.
     invariant every marked in answers {
       @answer_from(marked.player) is some(given) and marked.shows(given, truth)
     }

@@ -26,7 +26,7 @@
 - Unit symbols are case-sensitive, and names aren't. A year is 365.25 days, and a month is a twelfth of that.
 - Text with several readings is refused: ton, gallon, pint, calorie, `J/kg K`, a number with a comma, and °C or °F beside another unit.
 - A number has to fit a 64-bit float. A unit's exponents have to be whole and within ±1000, and its size within 1e±1000 of the SI base units.
-- A name is one word of at most 30 visible characters, and case doesn't make it a different name. It's kept for the evening, so someone who loses their code has to join under another.
+- A name is one word of at most 30 visible characters, and case doesn't make it a different name, though a look-alike letter from another alphabet does. It's kept for the evening, so someone who loses their code has to join under another.
 - A player who leaves keeps their answer and total. Rejoining closes their old connection. Several connections may be signed in as the host.
 - An evening has at most 200 names, and 500 connections at once. Further connections wait.
 - A line has at most 1024 bytes with its ending, and has to be UTF-8 with no control characters but tabs. A last line with no ending is ignored.

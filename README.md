@@ -35,14 +35,38 @@ Values look like `0.3 km`, `93 million miles`, `9.8 m/s^2`, `4 kJ/(kg K)`, `8000
       2  Ann          1  0.301
 
 ## What's proved
-- A round's sealed answers and true value are opened only for a `reveal` from a connection that's signed in as the host, and that ends the round. `ask`, `close` and `cancel` are also carried out only for the host. That nothing leaks before a value is sealed, and the checks of the key and the codes, are only tested.
-- A round accepts an answer exactly when it's open and the dimensions match. The answer goes in under its sender's name, and replaces only theirs. One that the round refuses changes nothing.
-- A reveal scores every answer that the round holds. A score is the distance between the logs of the answer and the truth, to a millionth. It's the same high or low, and zero when they're equal. Getting those logs from what was typed is only tested.
-- A reveal adds each player's own score to their total, and scores are added nowhere else.
-- This program's own indexes and arithmetic can't fail, apart from a few ranges that are checked at run time: those of a value's log, a score and a total.
+The proofs start from a whole line and the connection that sent it, and end at the messages that are queued in reply.
+
+**Secrecy**
+- An answer or a true value is sealed as soon as it's read, and only its dimension is left outside the seal. The compiler stops other code from looking inside, so no message can depend on anything else about it. Once a player's or the host's line has been read, nothing but its command has any effect.
+- A seal is opened only for the line `reveal` from a connection that's signed in as the host, and that ends the round.
+- Where it stops: the code that cuts bytes into lines and reads them sees a value before it's sealed, and a value that can't be read is never sealed. That those give nothing away is only tested. A test also checks that src/seals.stet, the one file that could, has no second way to open a seal. Nothing covers timing, or a host who puts the value in the question.
+
+**Who is who**
+- A connection becomes the host only by typing a key that has the SHA-256 of `HOST_KEY`.
+- It gets a player's name only by joining under one that nobody has had, or by giving that name's code. A code comes from 16 random bytes, never changes, and always gets its seat back. No two connections have one name at once.
+- A message goes only to the connections that it's addressed to.
+- Where it stops: that a code is shown only to its owner, the limit on wrong keys, that the right key lets the host in, and which names are allowed or count as the same are only tested.
+
+**A round**
+- Only the host's `ask`, `close`, `cancel` and `reveal`, and a player's answer, change the round. Each always takes effect when it's in turn, and otherwise leaves the round and the totals as they were.
+- A new round has the question that's before the `=`, the true value that's read from all that's after it, and no answers. Nothing changes that question or value. Closing keeps the answers, and nothing reopens a round.
+- A round accepts an answer exactly when it's open and the dimensions match. What's read from the player's line goes in under their name, and replaces only their earlier answer.
+- Where it stops: what number and units a text stands for, that each well-formed line is recognized, and the wording of a refusal are only tested.
+
+**A reveal and the totals**
+- The results have the question, the true value as it was typed, and each answer once, best first: under its player's name, as it was typed, converted to the true value's units, and with its score. They're addressed to everyone who has joined, with the new totals.
+- A score is the distance between the logs of the answer and the truth, to a millionth. It's the same high or low, and zero when the logs are equal.
+- A reveal adds one round and that score for each player who answered, and nothing for anyone else. Nothing else changes a total.
+- The table has each player's own total. One player is placed above another exactly when they have more rounds, or as many and a lower total as it's shown.
+- Where it stops: the proofs say which values are converted and scored, and which cell each goes in. Working out a value's log, the arithmetic of a conversion, writing numbers and lining up columns are only tested. Within about a billionth of a degree of absolute zero, a reading in °C or °F loses precision, so an exact one can score a little above zero.
+
+## What's checked at run time
+This program's own indexes and arithmetic are proved not to fail, apart from the ranges of a value's log, a converted value, a score and a total. Those are checked as it runs, and no input is known to break one. If one did, the server would stop.
 
 ## What's only tested
-- Reading numbers and units, the sizes of units, conversion, the order of the tables, and the wording of every message.
-- That until the reveal, everyone is sent the same lines whatever the values are.
-- Whole evenings against a plain model, races between clients, rejoining, and slow or hostile clients.
-- The built server with 200 players and the longest lines (test/evening.py).
+Besides what's named above:
+- The size and dimension of every unit and prefix, against published values.
+- Whole evenings against a plain model, and races to join, rejoin or answer as a round closes.
+- That slow, silent, broken or hostile clients don't stop the game, and that what's queued is delivered.
+- The built server with 200 players, 500 connections and the longest lines (test/evening.py).

@@ -119,7 +119,7 @@ spec fn Marked.shows(self, answer: Quantity, truth: Quantity) -> Bool {
 }
 
 // Whether these are the round's question and true value, and each of its answers once, under its
-// player's name.
+// player's name, best first.
 pub spec fn Results.are_of(self, round: Round) -> Bool {
   @question == round.question
     and @truth == round.true_value().typed
@@ -128,6 +128,7 @@ pub spec fn Results.are_of(self, round: Round) -> Bool {
       @answers.count(marked => marked.player == player)
         == if round.has_answer_from(player) { 1 } else { 0 }
     })
+    and (every at in 1..@answers.size { @answers[at - 1].score <= @answers[at].score })
     and every marked in @answers {
       round.answer_from(marked.player) is some(answer) and marked.shows(answer, round.true_value())
     }
@@ -140,10 +141,6 @@ pub fn Round.unseal(take self) -> Results {
       == (old self).score_of(player)
   } by {
     sum_of_equal_scores(result.answers, player, (old self).score_of(player))
-  }
-
-  claim every at in 1..result.answers.size {
-    result.answers[at - 1].score <= result.answers[at].score
   }
 
   truth = @truth.open()

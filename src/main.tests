@@ -88,6 +88,14 @@ test "a refusal says why, and the earlier answer stands" with scenarios {
   })
 }
 
+test "a true value in degrees of temperature doesn't start a round about an angle" with scenarios {
+  with_server(() => {
+    _ = send("host", "host open sesame\n")
+    truth = each("15 million degrees C", "5778 degrees Kelvin", "6.5 deg C/km")
+    expect send("host", "ask How hot? = {truth}\n").contains("has several meanings")
+  })
+}
+
 test "only the host runs a round, and only players answer" with scenarios {
   with_whale_question(() => {
     _ = receive("visitor")

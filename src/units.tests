@@ -16,6 +16,7 @@ expect reads_as("light minutes", 17_987_547_480, length)
 expect reads_as("kJ/(kg K)", 1e3, energy - mass - temperature)
 expect reads_as("million km^2", 1e12, area)
 expect reads_as(each("nautical miles", "nautical-mile"), 1852, length)
+expect reads_as("us gallons", 3.785411784e-3, volume)
 expect reads_as(each("\u{212b}", "\u{c5}", "A\u{30a}"), 1e-10, length)
 expect reads_as(each("\u{2126}", "\u{3a9}"), 1, dimensions.resistance)
 expect reads_as("{"(".repeat(500)}m{")".repeat(500)}", 1, length)
@@ -25,6 +26,7 @@ expect parse("light") fails :unknown("light")
 expect parse("m-") fails :unknown("m-")
 expect parse(each("square", "square m^2", "cubic (m)", "m square")) fails :malformed
 expect parse("tons") fails :several_meanings("tons", _)
+expect parse("fl oz") fails :several_meanings("fl oz", _)
 expect parse(each("J/kg K", "J/kg*K", "m/s (kg)")) fails :product_after_division
 expect parse(each("m/", "*m", "m*", "m**2", "m//s", "(m", "m)", "()", "/", "per")) fails :malformed
 expect parse(each("m^", "^2", "m^2^2", "m²³", "m^1.5", "m^1/2", "m^--1", "m^2-1")) fails :malformed

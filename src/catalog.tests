@@ -1,3 +1,5 @@
+import ./units
+
 fn is_unit(word: Str, size: F64, dimension: Dimension) -> Bool {
   found = find(word) else return false
   found.dimension == dimension and (found.log_size - size.log10()).abs() < 1e-7
@@ -157,4 +159,12 @@ expect find(each("", "KM", "Kg", "kms", "kmetre", "kilom", "mt", "kmi", "kkg", "
 test "a word with several meanings is left out" {
   word = each("ton", "Tons", "gal", "gallons", "pt", "pint", "calories")
   expect find(word) is none and choices_for(word) is not none
+}
+
+test "a name of two words means the same with a space as with a hyphen" {
+  place = each("#", "#s", "kg #", "kg/#", "#^2", "square #")
+  for name in by_name.keys().filter(name => name.has('-')) {
+    expect units.parse(place.replace("#", name.replace("-", " ")))
+      == units.parse(place.replace("#", name))
+  }
 }

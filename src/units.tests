@@ -102,3 +102,17 @@ test "each base unit has a dimension of its own" {
     expect parse(symbol).dimension.describe() == "{name} ({symbol})"
   }
 }
+
+// Everywhere that one unit can stand in an expression.
+fn in_each_place(unit: Str) -> Text {
+  each("#", "million #", "# kg", "#/km", "J/#", "J/(kg #)", "(#)", "#^2", "square #")
+    .replace("#", unit)
+}
+
+test "a degree of temperature is never read as an angle" {
+  degree = each("°", "deg", "degree", "Degrees")
+  scale = each("C", "F", "K", "kelvin", "Kelvins", "celsius", "Fahrenheit")
+  name = each("{degree} {scale}", "{degree}{scale}", "{scale} {degree}")
+  unit = parse(in_each_place(name)) catch _ { return }
+  expect unit.dimension.angle == 0
+}

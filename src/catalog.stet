@@ -210,15 +210,27 @@ pub fn listing() -> Map<Text, List<Text>> {
   groups
 }
 
-// For a word that `find` leaves out because it has several meanings, returns what to type instead.
-pub fn choices_for(word: Str) -> Str? {
-  match word.lower_ascii()[..] {
-    "ton" | "tons" => "tonne, us-ton or uk-ton"
-    "gal" | "gallon" | "gallons" => "us-gallon or uk-gallon"
-    "pt" | "pint" | "pints" => "us-pint or uk-pint"
-    "calorie" | "calories" => "cal or kcal"
+// For a name of one or two words that `find` leaves out because it has several meanings, returns
+// what to type instead.
+pub fn choices_for(name: Str) -> Str? {
+  temperatures = "K, or °C or °F by itself"
+  match name.lower_ascii().words().list() {
+    ["ton" | "tons"] => "tonne, us-ton or uk-ton"
+    ["gal" | "gallon" | "gallons"] => "us-gallon or uk-gallon"
+    ["pt" | "pint" | "pints"] => "us-pint or uk-pint"
+    ["fl", "oz" | "ounce" | "ounces"] => "mL"
+    ["calorie" | "calories"] => "cal or kcal"
     // Beside other units, these might mean a temperature or a difference of two.
-    "°c" | "°f" | "degc" | "degf" | "celsius" | "fahrenheit" => "it by itself, or use K"
+    ["°c" | "°f" | "degc" | "degf" | "celsius" | "fahrenheit"] => temperatures
+    // As a product, these would be an angle times a coulomb, a farad or a kelvin.
+    [one, other] if are_degrees_of(one, other) or are_degrees_of(other, one) => temperatures
     else => none
   }
+}
+
+// What may be written before the name or the letter of a temperature scale.
+pub const degree_words: List<Text> = ["°", "deg", "degree", "degrees"]
+
+fn are_degrees_of(word: Str, scale: Str) -> Bool {
+  degree_words.has(word) and scale is "c" | "f" | "k" | "kelvin" | "kelvins"
 }

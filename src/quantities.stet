@@ -91,7 +91,7 @@ fn read_scale(text: Str) -> Scale {
 // The letter alone doesn't count, since C is the coulomb and F is the farad.
 fn is_temperature_scale(text: Str, letter: Str, name: Str) -> Bool {
   spelled = text.lower_ascii()
-  spelled == name or ["°", "deg", "degree", "degrees"].any(degrees => {
+  spelled == name or catalog.degree_words.any(degrees => {
     spelled.strip_prefix(degrees) is some(rest) and (rest.trim() == letter or rest.trim() == name)
   })
 }

@@ -126,16 +126,19 @@ fn read_factor(edit tokens: Deque<Token>) -> Unit {
   checked(base * F64(exponent))
 }
 
-// A name with a hyphen may have a space instead, as in "light years".
+// Two words that make a name are never a product, even if each is a unit too, as in "us gallons".
 fn read_named(word: Str, edit tokens: Deque<Token>) -> Unit {
-  if catalog.find(word) is some(unit) { return unit }
-  if tokens.first() is some(:word(next)) and catalog.find("{word}-{next}") is some(unit) {
+  if tokens.first() is some(:word(next)) and look_up("{word} {next}") is some(unit) {
     _ = tokens.pop_front()
     return unit
   }
 
-  if catalog.choices_for(word) is some(choices) { fail BadUnit.several_meanings(word, choices) }
-  fail BadUnit.unknown(word)
+  look_up(word) else fail BadUnit.unknown(word)
+}
+
+fn look_up(name: Str) -> Unit? {
+  if catalog.choices_for(name) is some(choices) { fail BadUnit.several_meanings(name, choices) }
+  catalog.find(name.replace(" ", "-"))
 }
 
 fn checked(unit: Unit) -> Unit {

@@ -113,6 +113,9 @@ test "a degree of temperature is never read as an angle" {
   degree = each("°", "deg", "degree", "Degrees")
   scale = each("C", "F", "K", "kelvin", "Kelvins", "celsius", "Fahrenheit")
   name = each("{degree} {scale}", "{degree}{scale}", "{scale} {degree}")
-  unit = parse(in_each_place(name)) catch _ { return }
-  expect unit.dimension.angle == 0
+  expect parse(in_each_place(name)) fails _
+}
+
+test "a degree that isn't part of a temperature is an angle" {
+  expect parse(each("deg", "degrees/K", "K*deg", "kg degrees", "° s")).dimension.angle == 1
 }

@@ -16,6 +16,7 @@ expect convert("1e-307 qm^30", "Qm^30") == "1e-2107 Qm^30"
 expect convert(each("100 °C", "100degC", "100 degrees Celsius", "212 °F"), "K") == "373.15 K"
 expect convert(each("32 fahrenheit", "273.15 K", "0 °C"), "°C") == "0 °C"
 expect convert("-40 °C", "°F") == "-40 °F"
+expect convert("-273.149999999962 °C", "pK") == "38 pK"
 expect convert("1e308 QK", "°C") == "1e338 °C"
 expect convert("1e-300 K", "°C") == "-273.15 °C"
 expect parse("20 C").dimension() == dimensions.charge

@@ -7,6 +7,8 @@ fn score_of(answer: Str, truth: Str) -> Score {
 expect score_of(each("150 t", "1.5e8 g", "150000 kg"), "150 t") == 0
 expect score_of("5280 ft", "1 mi") == 0
 expect score_of("98.6 °F", "37 °C") == 0
+expect score_of("-273.1499999999999 °C", "1e-13 K") == 0
+expect score_of("-273.149999999999999 °C", "1 fK") == 0
 expect score_of(each("1500 t", "15000 kg"), "150 t") == 1_000_000
 expect score_of(each("3e8 g", "75 t"), "150 t") == 301_030
 expect score_of("0.3 km", "299.792458 m") == 301

@@ -1,3 +1,4 @@
+import big
 import ./quantities
 
 fn score_of(answer: Str, truth: Str) -> Score {
@@ -27,4 +28,28 @@ test "a score is the absolute log of the ratio" (ounces: Figures, kilograms: Fig
 test "an exact answer is free in any units, and a factor of ten costs one" (feet: Figures) {
   expect score_of("{feet * 3048}e-1 mm", "{feet} ft") == 0
   expect score_of("{feet * 12}{each("e1", "e-1")} in", "{feet} ft") == 1_000_000
+}
+
+// A step is 5 °C or 9 °F, scaled down.
+type Steps = Int where 1 <= it <= 100_000_000
+type Coldness = Int where 0 <= it <= 290
+type Shift = Int where -3 <= it <= 3
+
+// Writes the reading that's `figures` times 10^-(`coldness` + 10) degrees above absolute zero,
+// which is `zero` hundredths of a degree below the scale's own.
+fn cold_reading(zero: Int, figures: Figures, coldness: Coldness, shift: Shift) -> Text {
+  above = big.Integer.from_int(figures)
+  below = big.Integer.from_int(zero).mul(big.Integer.from_int(10).pow(coldness + 8)).sub(above)
+  digits = "000{below.decimal()}"
+  "-{digits[..6 - shift]}.{digits[6 - shift..]}e{shift}"
+}
+
+test "an exact temperature is free on every scale, however cold it is" (
+  steps: Steps,
+  coldness: Coldness,
+  shift: Shift,
+) {
+  kelvin = "{steps * 5}e-{coldness + 10} K"
+  expect score_of("{cold_reading(27315, steps * 5, coldness, shift)} °C", kelvin) == 0
+  expect score_of("{cold_reading(45967, steps * 9, coldness, shift)} °F", kelvin) == 0
 }

@@ -59,7 +59,7 @@ The proofs start from a whole line and the connection that sent it, and end at t
 - A score is the distance between the logs of the answer and the truth, to a millionth. It's the same high or low, and zero when the logs are equal.
 - A reveal adds one round and that score for each player who answered, and nothing for anyone else. Nothing else changes a total.
 - The table has each player's own total. One player is placed above another exactly when they have more rounds, or as many and a lower total as it's shown.
-- Where it stops: the proofs say which values are converted and scored, and which cell each goes in. Working out a value's log, the arithmetic of a conversion, writing numbers and lining up columns are only tested. Within about a ten-millionth of a degree of absolute zero, a reading in °C or °F loses precision, so an exact one can score a little above zero.
+- Where it stops: the proofs say which values are converted and scored, and which cell each goes in. Working out a value's log, the arithmetic of a conversion, writing numbers and lining up columns are only tested.
 
 ## What's checked at run time
 This program's own indexes and arithmetic are proved not to fail, apart from the ranges of a value's log, a converted value, a score and a total. Those are checked as it runs, and no input is known to break one. If one did, the server would stop.

@@ -1,5 +1,6 @@
 // A number with its units, such as "150 t". Its size is kept as a base-10 log, which is what's
 // scored, and which can't overflow when it's converted.
+import big { Integer }
 import ./catalog { Unit }
 import ./dimensions { Dimension }
 import ./units
@@ -7,8 +8,13 @@ import ./units
 // A float spans 309 orders of magnitude each way, and a unit spans `units.max_power`.
 pub type LogSize = F64 where -1400 <= it <= 1400
 
-// What a number is measured in. `offset` is added to it before `unit` applies, as for °C.
-data Scale { text: Text, unit: Unit, offset: F64 = 0 }
+// What a number is measured in. An offset is added to it before `unit` applies, as for °C.
+data Scale { text: Text, unit: Unit, offset_hundredths: Int = 0 }
+
+fn Scale.offset(self) -> F64 { F64(@offset_hundredths) / 100 }
+
+// `mantissa` is the number as it was typed, up to any exponent.
+data Number { value: F64, mantissa: Str }
 
 pub type Quantity {
   pub readonly typed: Text,
@@ -37,9 +43,13 @@ pub fn parse(text: Str) -> Quantity {
   typed = text.trim()
   (number, unit_text) = read_number(typed)
   scale = read_scale(unit_text.trim())
-  size = number + scale.offset
-  if size <= 0 {
-    fail if scale.offset == 0 { BadQuantity.not_positive } else { BadQuantity.below_absolute_zero }
+  size = add_offset(number, scale)
+  if size < F64.smallest_normal() {
+    fail if scale.offset() == 0 {
+      BadQuantity.not_positive
+    } else {
+      BadQuantity.below_absolute_zero
+    }
   }
 
   log_size = LogSize.of(size.log10() + scale.unit.log_size)
@@ -47,10 +57,26 @@ pub fn parse(text: Str) -> Quantity {
   Quantity { typed, log_size, scale }
 }
 
+// Near absolute zero, a reading and its offset cancel in all the figures that a float holds. So a
+// reading that's hundreds below zero is added exactly, from the digits that were typed.
+fn add_offset(number: Number, scale: Scale) -> F64 {
+  if not (-900 < number.value < -200) { return number.value + scale.offset() }
+
+  // Whatever its exponent, such a reading is `digits / denominator` thousands below zero.
+  var digits = Integer.from_int(0), denominator = Integer.from_int(1)
+  for digit in number.mantissa.bytes.filter_map(byte => byte.to_digit(10)) {
+    digits = digits.mul_int(10).add_int(digit)
+    if not digits.is_zero() { denominator = denominator.mul_int(10) }
+  }
+
+  hundredths = denominator.mul_int(scale.offset_hundredths).sub(digits.mul_int(100_000))
+  hundredths.divide_to_float(denominator.mul_int(100)) else panic("the sum is under a thousand")
+}
+
 const digit_or_point = ascii_set("0123456789.")
 
 // Returns the number that `text` begins with, and the text after it.
-fn read_number(text: Str) -> (F64, Str) {
+fn read_number(text: Str) -> (Number, Str) {
   mantissa_end = text.skip(after_sign(text, 0), digit_or_point)
   var end = mantissa_end
   if text.get(end) is some('e' | 'E') {
@@ -60,13 +86,14 @@ fn read_number(text: Str) -> (F64, Str) {
   }
 
   if text.get(end) is some(',') { fail BadQuantity.bad_number }
-  number = text[..end].parse_float() catch reason {
+  value = text[..end].parse_float() catch reason {
     fail if reason is :malformed { BadQuantity.bad_number } else { BadQuantity.out_of_range }
   }
 
-  is_zero = not text[..mantissa_end].bytes.any(byte => byte is '1'..='9')
-  if number.abs() < F64.smallest_normal() and not is_zero { fail BadQuantity.out_of_range }
-  (number, text[end..])
+  mantissa = text[..mantissa_end]
+  is_zero = not mantissa.bytes.any(byte => byte is '1'..='9')
+  if value.abs() < F64.smallest_normal() and not is_zero { fail BadQuantity.out_of_range }
+  (Number { value, mantissa }, text[end..])
 }
 
 fn after_sign(text: Str, at: Size) -> Size {
@@ -78,11 +105,11 @@ const rankine = Unit { ..kelvin, log_size: (5.0 / 9.0).log10() }
 
 fn read_scale(text: Str) -> Scale {
   if is_temperature_scale(text, "c", "celsius") {
-    return Scale { text, unit: kelvin, offset: 273.15 }
+    return Scale { text, unit: kelvin, offset_hundredths: 273_15 }
   }
 
   if is_temperature_scale(text, "f", "fahrenheit") {
-    return Scale { text, unit: rankine, offset: 459.67 }
+    return Scale { text, unit: rankine, offset_hundredths: 459_67 }
   }
 
   Scale { text, unit: units.parse(text) }
@@ -103,7 +130,7 @@ pub fn Quantity.in_units_of(self, other: Quantity) -> Text {
   proved require @dimension() == other.dimension()
 
   log = @log_size - other.scale.unit.log_size
-  offset = other.scale.offset
+  offset = other.scale.offset()
 
   // Past 1e12, an offset doesn't reach the figures that are shown.
   number = if offset == 0 or log > 12 {

@@ -27,8 +27,12 @@ expect parse(
 ) fails :bad_number
 
 expect parse(each("1e309 m", "1e-320 m", "1e-400 m")) fails BadQuantity.out_of_range
-expect parse(each("0 kg", "-0 kg", "0e5 kg", "-3 kg")) fails :not_positive
-expect parse(each("-273.15 °C", "-500 °F")) fails :below_absolute_zero
+expect parse(each("0 kg", "-0 kg", "0e5 kg", "-3 kg", "-300 kg")) fails :not_positive
+
+expect parse(
+  each("-273.15 °C", "-459.670 °F", "-273.15000000000000001 °C", "-500 °F")
+) fails :below_absolute_zero
+
 expect parse(each("1 000 kg", "5 ft 10 in", "1/2 kg", "3*10^8 m", "3 - 4 kg")) fails :malformed
 
 type Figures = Int where 1 <= it <= 999_999

@@ -121,3 +121,13 @@ test "a degree of temperature is never read as an angle" {
 test "a degree that isn't part of a temperature is an angle" {
   expect parse(each("deg", "degrees/K", "K*deg", "kg degrees", "° s")).dimension.angle == 1
 }
+
+type Powers = List<i16> where it.size <= 8
+
+// Each of these is exactly one, though its logs may not add up to exactly zero.
+test "a unit that's accepted has its true size, whatever powers it's raised to" (powers: Powers) {
+  var text: Text = each("psi in^2/lbf", "mph h/mi", "ly/(light-second yr/s)", "lb gee/lbf")
+  for power in powers { text = "({text})^{power}" }
+  unit = parse(text) catch :out_of_range { return }
+  expect unit.log_size.abs() < 1e-9
+}

@@ -26,7 +26,7 @@
 - Unit symbols are case-sensitive, and names aren't. A year is 365.25 days, and a month is a twelfth of that.
 - Text with several readings is refused: ton, gallon, pint, fl oz, calorie, `J/kg K`, `degrees K`, a number with a comma, and °C or °F beside another unit, however it's spelled.
 - A name of two words is one unit, so `per watt hour` divides by a watt-hour. A pound is always a mass, so `pounds per square inch` isn't psi.
-- A number has to fit a 64-bit float, and so does a temperature's distance from absolute zero. A unit's exponents have to be whole and within ±1000, and its size within 1e±1000 of the SI base units.
+- A number has to fit a 64-bit float, and so does a temperature's distance from absolute zero. A unit's exponents have to be whole and within ±1000, both before and after units cancel, and its size within 1e±1000 of the SI base units.
 - A name is one word of at most 30 visible characters, and case doesn't make it a different name, though a look-alike letter from another alphabet does. It's kept for the evening, so someone who loses their code has to join under another.
 - A player who leaves keeps their answer and total. Rejoining closes their old connection. Several connections may be signed in as the host.
 - An evening has at most 200 names, and 500 connections at once. Further connections wait.

@@ -38,7 +38,7 @@ pub fn parse(text: Str) -> Unit {
 
   var tokens = tokenize(unicode.nfc(text))
   if tokens.is_empty() { return one }
-  unit = read_expression(edit tokens)
+  unit = read_expression(edit tokens).unit
   if not tokens.is_empty() { fail BadUnit.malformed }
   checked(unit)
 }
@@ -93,25 +93,44 @@ fn continues_product(tokens: Deque<Token>) -> Bool {
   tokens.first() is some(:times | :word(_) | :power_of_next(_) | :open)
 }
 
-// allow(may-not-terminate): each level consumes a "(", and the server limits a line's length.
-fn read_expression(edit tokens: Deque<Token>) -> Unit {
-  var unit = if tokens.first() is some(:over) { one } else { read_factor(edit tokens) }
-  while continues_product(tokens) {
-    _ = skip(edit tokens, :times)
-    unit += read_factor(edit tokens)
-  }
+// `highest_power` is the most that any one word in it is raised to. That multiplies the word's
+// rounding error, even if the word then cancels out.
+data Term { unit: Unit, highest_power: F64 = 1 }
 
-  while skip(edit tokens, :over) { unit -= read_factor(edit tokens) }
-  if continues_product(tokens) { fail BadUnit.product_after_division }
-  unit
+fn Term.times(self, other: Term) -> Term {
+  Term { unit: @unit + other.unit, highest_power: max(@highest_power, other.highest_power) }
 }
 
-fn read_factor(edit tokens: Deque<Token>) -> Unit {
+fn Term.raised_to(self, exponent: Int) -> Term {
+  highest_power = @highest_power * F64(exponent).abs()
+  if highest_power > max_power { fail BadUnit.out_of_range }
+  Term { unit: checked(@unit * F64(exponent)), highest_power }
+}
+
+// allow(may-not-terminate): each level consumes a "(", and the server limits a line's length.
+fn read_expression(edit tokens: Deque<Token>) -> Term {
+  var term = if tokens.first() is some(:over) {
+    Term { unit: one }
+  } else {
+    read_factor(edit tokens)
+  }
+
+  while continues_product(tokens) {
+    _ = skip(edit tokens, :times)
+    term = term.times(read_factor(edit tokens))
+  }
+
+  while skip(edit tokens, :over) { term = term.times(read_factor(edit tokens).raised_to(-1)) }
+  if continues_product(tokens) { fail BadUnit.product_after_division }
+  term
+}
+
+fn read_factor(edit tokens: Deque<Token>) -> Term {
   base = match tokens.pop_front() {
-    some(:word(word)) => read_named(word, edit tokens)
+    some(:word(word)) => Term { unit: read_named(word, edit tokens) }
     some(:power_of_next(exponent)) => {
       some(:word(word)) = tokens.pop_front() else fail BadUnit.malformed
-      return read_named(word, edit tokens) * F64(exponent)
+      return Term { unit: read_named(word, edit tokens) }.raised_to(exponent)
     }
     some(:open) => {
       inner = read_expression(edit tokens)
@@ -123,7 +142,7 @@ fn read_factor(edit tokens: Deque<Token>) -> Unit {
 
   some(:power(exponent)) = tokens.first() else return base
   _ = tokens.pop_front()
-  checked(base * F64(exponent))
+  base.raised_to(exponent)
 }
 
 // Two words that make a name are never a product, even if each is a unit too, as in "us gallons".

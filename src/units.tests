@@ -34,6 +34,7 @@ expect parse(each("m2", "ft 10 in", "kg.", "kg?", "-m", "m^99999999999999999999"
 expect parse(each("m^1001", "km^400", "(m^999)^999/(m^999)^999", "m^600 m^600")) fails :out_of_range
 expect parse("m (psi in^2/lbf)^1000000000000000") fails :out_of_range
 expect parse("m (((((psi in^2/lbf)^999)^999)^999)^999)^999") fails :out_of_range
+expect reads_as("((m/ft)^-10)^100 (m/ft)^1000", 1, dimensions.number)
 
 table Sample | symbol: Str | size: F64 | kg: F64 | m: F64 | s: F64 {
   gram       | "g"         | 1e-3      | 1       | 0      | 0

@@ -239,6 +239,13 @@ test "the host needs the key, and gets one try for each connection" with scenari
   })
 }
 
+test "a guesser on the host's own network is told to try later" with scenarios {
+  with_server(() => {
+    replies = tasks.map_index(31, number => send("thief-{number}", "host guess {number}\n"))
+    expect replies.count(reply => reply.contains("too many wrong keys")) == 1
+  })
+}
+
 test "a line may come in pieces, and one that's too long is skipped" with scenarios {
   with_server(() => {
     expect send("ann", "jo") == welcome

@@ -246,6 +246,31 @@ test "a guesser on the host's own network is told to try later" with scenarios {
   })
 }
 
+data Burst { guesses: Int, key_length: Int, pause_seconds: Int }
+  where 0 <= guesses <= 60 and 1 <= key_length <= 40 and 0 <= pause_seconds <= 20
+
+type Bursts = List<Burst> where it.size <= 3
+
+test "however keys are guessed, 30 are checked and then one every 2 seconds" (bursts: Bursts)
+    with scenarios {
+  with_server(() => {
+    since = checkpoint()
+    var checked = 0
+    for at, burst in bursts {
+      replies = tasks.map_index(burst.guesses, number => {
+        send("thief-{at}-{number}", "host {"x".repeat(burst.key_length)}\n")
+      })
+
+      checked += replies.count(reply => reply.contains("that isn't the host's key"))
+      expect checked <= 30 + (checkpoint().at - since.at) / 2000
+      wait(1s * burst.pause_seconds)
+    }
+
+    wait(2s)
+    expect send("host", "host open sesame\n").contains("You're the host.")
+  })
+}
+
 test "a line may come in pieces, and one that's too long is skipped" with scenarios {
   with_server(() => {
     expect send("ann", "jo") == welcome

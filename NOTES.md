@@ -32,6 +32,6 @@
 - An evening has at most 200 names, and 500 connections at once. Further connections wait.
 - A line has at most 1024 bytes with its ending, and has to be UTF-8 with no control characters but tabs. A last line with no ending is ignored.
 - Someone who hasn't joined sees nothing of the game. They're disconnected after two minutes, or for a wrong host key, a line that's too long or an HTTP request.
-- A public address gets 30 wrong host keys, and then one more every 2 seconds. While it's out of tries, even the right key is refused from it. Local and private addresses aren't limited.
+- Each address (or IPv6 /48) gets 30 wrong host keys, and then one more every 2 seconds. While it's out of tries, even the right key is refused from it, so a host who shares a machine, a router or a tunnel with a guesser may have to wait. A host who's already signed in isn't affected.
 - A connection is dropped if it's 1 MiB behind, reads nothing that's waiting for a minute, or carries nothing for 12 hours.
 - When the server stops, everyone is sent the totals, and a round in play is never revealed.

@@ -71,7 +71,7 @@ fn Server.handle(edit self, take event: conns.Event<ClientId>) {
 fn Server.accept(edit self, take socket: net.Conn) {
   @accepted_count += 1
   client = ClientId(@accepted_count)
-  source = auth_throttle.from_conn(socket)
+  source = guessing_source(socket)
   if not @connections.add(client, take socket) { return }
   @clients[client] = Client {
     reader: LineReader.new(max_line_bytes),
@@ -79,6 +79,13 @@ fn Server.accept(edit self, take socket: net.Conn) {
   }
 
   @room.enter(client, source)
+}
+
+// auth_throttle lets off local and private addresses, but that's where the players are. So every
+// address is counted as a public one.
+fn guessing_source(socket: net.Conn) -> auth_throttle.Source {
+  peer = net.Net.peer_key(socket).map(key => net.PeerKey { ..key, is_public: true })
+  auth_throttle.from_request(peer, limits_unknown: true)
 }
 
 fn Server.receive(edit self, client: ClientId, take bytes: List<u8>) {

@@ -210,6 +210,7 @@ test "a name has to be free and visible" with scenarios {
     expect send("bo", "join ZOE\u{308}\n").starts_with("Refused: that name is taken")
     expect send("bo", "join Zoë\u{200b}\n").starts_with("Refused: a name is one word")
     expect send("bo", "join Zoë\u{2800}\n").starts_with("Refused: a name is one word")
+    expect send("bo", "join Zoë\u{1d159}\n").starts_with("Refused: a name is one word")
     expect send("bo", "join {"b".repeat(31)}\n").starts_with("Refused: a name is one word")
     expect send("bo", "join {"b".repeat(30)}\n").starts_with("Hello")
   })

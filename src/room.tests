@@ -180,3 +180,25 @@ test "no refusal repeats a value's figures" (tail: Text) {
     expect message.to == [ClientId(sender)] and not message.text.contains("86753")
   }
 }
+
+fn code_points(property: Str) -> List<Int> {
+  bounds = unicode.property_ranges(property) else panic("it's a Unicode property")
+  bounds.chunks(2)
+    .list()
+    .flat_map(range => List.filled_by(range[1] - range[0] + 1, at => range[0] + at))
+}
+
+// No property covers these. They're what Unicode's charts call a blank, a filler, a null or a
+// placeholder, and give no ink.
+const inkless: List<Int> = [0x2800, 0xfffc, 0x13441, 0x13442, 0x16fe4, 0x1d159]
+
+test "no character that draws nothing makes a second Ann" {
+  name = each("#Ann", "A#nn", "Ann#")
+  var room = full_room()
+  for code in code_points("White_Space") + code_points("Default_Ignorable_Code_Point") + inkless {
+    char = Char.of(u32(code)) else panic("it's a character")
+    room.enter(ClientId(3), auth_throttle.unlimited())
+    room.hear(ClientId(3), "join {name.replace("#", "{char}")}")
+    expect not room.is_in(ClientId(3))
+  }
+}

@@ -338,12 +338,19 @@ fn is_valid_name(name: Str) -> Bool {
   name.char_count() <= max_name_chars and name.chars.all(char => is_visible(char))
 }
 
-// Unicode counts this as a symbol, but it's drawn as a space.
-const blank_braille = '\u{2800}'
+// Unicode counts these as printable, but they may be drawn as a space or as nothing.
+const blanks: List<Char> = [
+  '\u{2800}',   // Braille's blank cell
+  '\u{fffc}',   // The place of a missing object
+  '\u{13441}',  // Egyptian full blank
+  '\u{13442}',  // Egyptian half blank
+  '\u{16fe4}',  // Khitan filler
+  '\u{1d159}',  // Music's null notehead
+]
 
 // With an invisible character, a name could look just like someone else's.
 fn is_visible(char: Char) -> Bool {
-  unicode.is_printable(char) and not unicode.is_default_ignorable(char) and char != blank_braille
+  unicode.is_printable(char) and not unicode.is_default_ignorable(char) and not blanks.has(char)
 }
 
 fn Room.tell(edit self, client: ClientId, text: Str) {

@@ -38,3 +38,20 @@ spec fn Room.has_admitted_only(self, before: Room, sender: ClientId, command: Co
 spec fn Room.has_admitted_nobody(self, before: Room) -> Bool {
   every client: ClientId { not @has_promoted(before, client) }
 }
+
+// Whether this command has the name and the code of the player on this connection.
+spec fn Room.is_replaced_by(self, client: ClientId, command: Command) -> Bool {
+  command is :rejoin(_, _)
+    and @roles.get(client) is some(role)
+    and role is :player(_)
+    and @admits(command, role)
+}
+
+// Whether everyone who was in still has their role, apart from a player whom the command replaces.
+spec fn Room.has_ousted_only(self, before: Room, command: Command) -> Bool {
+  every client: ClientId {
+    if before.has_role(client) and not before.is_replaced_by(client, command) {
+      identical(@roles.get(client), before.roles.get(client))
+    }
+  }
+}

@@ -203,6 +203,13 @@ test "rejoining takes over from a connection that's still open" with scenarios {
   })
 }
 
+test "a wrong code doesn't disturb a player who's still connected" with scenarios {
+  with_whale_question(() => {
+    expect send("thief", "rejoin Ann 0\n").ends_with("Refused: that name and code don't match.\n")
+    expect send("ann", "100 t\n").starts_with("Your answer is sealed.")
+  })
+}
+
 test "a name has to be free and visible" with scenarios {
   with_server(() => {
     _ = (send("ann", "join Zoë\n"), receive("bo"))

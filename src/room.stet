@@ -124,6 +124,18 @@ pub fn Room.hear(edit self, client: ClientId, line: [u8]) {
     @has_admitted_nobody(old self) and identical(@quiz, old @quiz)
   }
 
+  // Without a player's code, nobody can put them out of the game, and nobody can put out the host.
+  claim if commands.parse(line) returns command {
+    @has_ousted_only(old self, command)
+  } else {
+    identical(@roles, old @roles)
+  }
+
+  claim before Room.dismiss(_, dismissed, _) {
+    dismissed == client
+      or (commands.parse(line) returns command and (old self).is_replaced_by(dismissed, command))
+  }
+
   // A seal is only opened for a line from the host that says `reveal`.
   claim before Round.unseal(_) {
     (old @roles).get(client) is some(:host)
@@ -154,6 +166,7 @@ pub fn Room.hear(edit self, client: ClientId, line: [u8]) {
 
 fn Room.respond(edit self, client: ClientId, take command: Command) {
   claim @has_admitted_only(old self, client, old command)
+  claim @has_ousted_only(old self, old command)
   claim @has_played(old self, client, old command)
 
   @run(client, command) catch refusal { @tell(client, "Refused: {refusal}.") }
@@ -168,6 +181,7 @@ pub fn Room.refuse_long_line(edit self, client: ClientId, max_bytes: Int) {
 fn Room.run(edit self, client: ClientId, take command: Command) {
   claim if (old @roles).get(client) is not some(:host) { Room.obey_host never called }
   claim @has_admitted_only(old self, client, old command)
+  claim @has_ousted_only(old self, old command)
   claim @has_played(old self, client, old command)
 
   match take command {
@@ -281,6 +295,7 @@ fn Room.join(edit self, client: ClientId, name: Str) {
 
 fn Room.rejoin(edit self, client: ClientId, typed_name: Str, code: Str) {
   claim @has_admitted_only(old self, client, :rejoin(typed_name, code))
+  claim @has_ousted_only(old self, :rejoin(typed_name, code))
 
   // The right code always gets its seat back.
   claim if not old @has_role(client)

@@ -38,7 +38,7 @@ Values look like `0.3 km`, `93 million miles`, `9.8 m/s^2`, `4 kJ/(kg K)`, `8000
 The proofs start from a whole line and the connection that sent it, and end at the messages that are queued in reply.
 
 **Secrecy**
-- An answer or a true value is sealed as soon as it's read, and only its dimension is left outside the seal. The compiler stops other code from looking inside, so no message can depend on anything else about it. Once a player's or the host's line has been read, nothing but its command has any effect.
+- An answer or a true value is sealed as soon as it's read, and only its dimension is left outside the seal. The compiler stops other code from looking inside, so no message can depend on anything else about it. Once a player's or the host's line has been read, nothing but its command has any effect. A line that can't be read gets one reply, to its sender alone.
 - A seal is opened only for the line `reveal` from a connection that's signed in as the host, and that ends the round.
 - Where it stops: the code that cuts bytes into lines and reads them sees a value before it's sealed, and a value that can't be read is never sealed. That those give nothing away is only tested. A test also checks that src/seals.stet, the one file that could, has no second way to open a seal. Nothing covers timing, or a host who puts the value in the question.
 
@@ -46,7 +46,7 @@ The proofs start from a whole line and the connection that sent it, and end at t
 - A connection becomes the host only by typing a key that has the SHA-256 of `HOST_KEY`.
 - It gets a player's name only by joining under one that nobody has had, or by giving that name's code. A code comes from 16 random bytes, and never changes. No two connections have one name at once.
 - No line takes away anyone's role, except one that gives that player's code.
-- A message goes only to the connections that it's addressed to.
+- Messages leave the queue in order and unchanged, and each goes only to the connections that it's addressed to.
 - Where it stops: that a code is shown only to its owner, the limit on wrong keys, that the right key or code lets you in, and which names are allowed or count as the same are only tested.
 
 **A round**

@@ -91,7 +91,16 @@ pub fn Room.new(host_key_hash: [u8; 32]) -> Room {
   Room { host_key_hash, quiz: Quiz.new() }
 }
 
-pub fn Room.next_message(edit self) -> Message? { @outbox.pop_front() }
+pub fn Room.next_message(edit self) -> Message? {
+  // Each message comes out once, in order, and as it was queued.
+  claim if result is some(message) {
+    identical(old @outbox.items(), [message] + @outbox.items())
+  } else {
+    old @outbox.is_empty() and @outbox.is_empty()
+  }
+
+  @outbox.pop_front()
+}
 
 pub fn Room.enter(edit self, client: ClientId, source: auth_throttle.Source) {
   claim not @has_role(client)
@@ -124,6 +133,9 @@ pub fn Room.hear(edit self, client: ClientId, line: [u8]) {
     @has_admitted_nobody(old self) and identical(@quiz, old @quiz)
   }
 
+  // A line that can't be read may hold an answer, unsealed, so nobody else hears of it.
+  claim if commands.parse(line) fails _ { @has_told_only(old self, client) }
+
   // Without a player's code, nobody can put them out of the game, and nobody can put out the host.
   claim if commands.parse(line) returns command {
     @has_ousted_only(old self, command)
@@ -140,6 +152,13 @@ pub fn Room.hear(edit self, client: ClientId, line: [u8]) {
   claim before Round.unseal(_) {
     (old @roles).get(client) is some(:host)
       and commands.parse(line) returns :for_host(:reveal_round)
+  }
+
+  // What `obey_host` announces for a reveal is still waiting to be sent.
+  claim if (old @roles).get(client) is some(:host)
+      and commands.parse(line) returns :for_host(:reveal_round)
+      and old @quiz.round is not none {
+    any Room.obey_host(room, _) returned _ { identical(self, room) }
   }
 
   // The line has the value unsealed. So once it's been read, nothing but its command has any

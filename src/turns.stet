@@ -30,3 +30,10 @@ spec fn Room.has_just_announced(self, text: [u8]) -> Bool {
     and message.text == text
     and every client: ClientId { message.to.has(client) == @has_role(client) }
 }
+
+// Whether just one message has been added, which goes to this connection alone.
+spec fn Room.has_told_only(self, before: Room, client: ClientId) -> Bool {
+  @outbox.items().last() is some(message)
+    and message.to == [client]
+    and identical(@outbox.items(), before.outbox.items() + [message])
+}

@@ -6,6 +6,8 @@
 - **Are the question's units public?** "t" or "mg" would hint at the true value, so only the dimension is announced, and the units are shown at the reveal.
 - **Is closing a round the same as revealing it?** The host can do both with `reveal`, or `close` first for suspense.
 - **What about zero, negative values and °C?** A ratio to zero or less has no logarithm, so such a value is refused. °C and °F are scored as kelvin, and so may be negative. They always mean a temperature, and never a difference of two.
+- **Does the server have to stand up to someone who means to spoil the evening?** It assumes friends, and has no quota for each person. A script can use up the 200 names, hold all 500 connections so that nobody can come back, or stall play by flooding from hundreds of connections at once. A password for joining, or a quota for each address, would curb that, but the first is one more thing to type, and the second would turn away friends behind one router.
+- **May two names look alike?** `Ann` with a Cyrillic or a full-width A is a different name, as `BilI` is from `Bill`. It has its own answers and total, but could confuse a reader of the table. Allowing only ASCII would stop most of these, and would refuse Zoë too.
 
 ## Rules that must always hold
 1. Nobody is sent my answer or the true value before that round's reveal, not even me or the host.
@@ -27,11 +29,12 @@
 - Text with several readings is refused: ton, gallon, pint, fl oz, calorie, `J/kg K`, `degrees K`, a number with a comma, and °C or °F beside another unit, however it's spelled.
 - A name of two words is one unit, so `per watt hour` divides by a watt-hour. A pound is always a mass, so `pounds per square inch` isn't psi.
 - A number has to fit a 64-bit float, and so does a temperature's distance from absolute zero. A unit's exponents have to be whole and within ±1000, both before and after units cancel, and its size within 1e±1000 of the SI base units.
-- A name is one word of at most 30 visible characters, and case doesn't make it a different name, though a look-alike letter from another alphabet does. It's kept for the evening, so someone who loses their code has to join under another.
+- A name is one word of at most 30 visible characters, and case doesn't make it a different name. It's kept for the evening, so someone who loses their code has to join under another.
 - A player who leaves keeps their answer and total. Rejoining closes their old connection. Several connections may be signed in as the host.
 - An evening has at most 200 names, and 500 connections at once. Further connections wait.
 - A line has at most 1024 bytes with its ending, and has to be UTF-8 with no control characters but tabs. A last line with no ending is ignored.
 - Someone who hasn't joined sees nothing of the game. They're disconnected after two minutes, or for a wrong host key, a line that's too long or an HTTP request.
 - Each address (or IPv6 /48) gets 30 wrong host keys, and then one more every 2 seconds. While it's out of tries, even the right key is refused from it, so a host who shares a machine, a router or a tunnel with a guesser may have to wait. A host who's already signed in isn't affected.
 - A connection is dropped if it's 1 MiB behind, reads nothing that's waiting for a minute, or carries nothing for 12 hours.
-- When the server stops, everyone is sent the totals, and a round in play is never revealed.
+- The host's key has to be something that a line can carry, and not contain ` HTTP/1.` or begin or end with any kind of space. Otherwise the server may start, but nobody can sign in.
+- When the server is stopped by Ctrl-C or SIGTERM, everyone is sent the totals, and a round in play is never revealed.

@@ -63,11 +63,11 @@ The proofs start from a whole line and the connection that sent it, and end at t
 - Where it stops: the proofs say which values are converted and scored, and which cell each goes in. Working out a value's log, the arithmetic of a conversion, writing numbers and lining up columns are only tested.
 
 ## What's checked at run time
-This program's own indexes and arithmetic are proved not to fail, apart from the ranges of a value's log, a converted value, a score and a total. Those are checked as it runs, and no input is known to break one. If one did, the server would stop.
+This program's own indexes and arithmetic are proved not to fail, apart from the ranges of a cold temperature, a value's log, a converted value, a score, a total, and the counts of rounds and connections. Nor is it proved that nested parentheses fit the stack. Those are checked as it runs, and no input is known to break one. If one did, the server would stop.
 
 ## What's only tested
 Besides what's named above:
 - The size and dimension of every unit and prefix, against published values.
 - Whole evenings against a plain model, and races to join, rejoin or answer as a round closes.
-- That slow, silent, broken or hostile clients don't stop the game, and that what's queued is delivered.
+- That a slow, silent, broken or flooding connection doesn't stop the game, and that what's queued is delivered. Someone who opens hundreds of connections can stall it (NOTES.md).
 - The built server with 200 players, 500 connections and the longest lines (test/evening.py).

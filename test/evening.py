@@ -108,6 +108,10 @@ def survive_abuse(host, players):
 
     noisy.send("1 " + "(" * 510 + "m" + ")" * 510)
     noisy.read_until("Your answer is sealed")
+    noisy.send("1" + "(" * (MAX_LINE - 2))
+    noisy.read_until("Refused: those units can't be read")
+    noisy.send("-273.14".ljust(MAX_LINE - 6, "0") + " degC")
+    noisy.read_until("Refused: your answer's dimension is temperature")
     noisy.send("x" * 20_000_000)
     noisy.read_until("Refused: a line can't be longer")
 

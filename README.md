@@ -45,8 +45,8 @@ The proofs start from a whole line and the connection that sent it, and end at t
 **Who is who**
 - A connection becomes the host only by typing a key that has the SHA-256 of `HOST_KEY`.
 - It gets a player's name only by joining under one that nobody has had, or by giving that name's code. A code comes from 16 random bytes, and never changes. No two connections have one name at once.
-- No line takes away anyone's role, except one that gives that player's code.
-- Messages leave the queue in order and unchanged, and each goes only to the connections that it's addressed to.
+- No line takes away someone else's role, except one that gives that player's code.
+- The message that's sent next is the oldest in the queue, and it goes only to the connections that it's addressed to.
 - Where it stops: that a code is shown only to its owner, the limit on wrong keys, that the right key or code lets you in, and which names are allowed or count as the same are only tested.
 
 **A round**

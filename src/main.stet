@@ -7,6 +7,7 @@ import net
 import serving
 import sockets
 import server/config
+import ./past_rounds { PastRound }
 import ./quantities
 import ./quiz { Quiz }
 import ./room { Room }
@@ -37,7 +38,8 @@ claim never uses Round.close except [Quiz.close]
 claim never uses Round.answer except [Quiz.answer]
 claim never uses Quiz.answer except [Room.answer]
 
-// Only a reveal adds to the totals.
+// Only a reveal makes a past round, or adds to the totals.
+claim never uses PastRound.new except [Round.unseal]
 claim never uses Standings.add_round except [Quiz.reveal_round]
 
 // Every line and every message passes the event loop's claims on whose it is.

@@ -1,22 +1,29 @@
-// The evening's game: one round at a time, and the totals from those that have been revealed.
+// The evening's game: one round at a time, those that have been revealed, and their totals.
+import ./past_rounds { PastRound }
 import ./quantities { Quantity }
-import ./rounds { Results, Round }
+import ./rounds { Round }
 import ./seals { Sealed }
 import ./standings { Standings }
 
 pub type Quiz {
   pub readonly round: Round? = none,
-  pub readonly revealed_count: Size = 0,
+  pub readonly past: List<PastRound> = [],  // Round 1 comes first.
   pub readonly standings: Standings = Standings.new(),
 }
+  // Each total is just what the revealed rounds add up to.
+  claim every player: Text { standings.is_sum_of(@standings.tally(player), player, @past) }
+  // No answer in a revealed round is ever added, changed or removed, and no round is renumbered.
+  claim every method {
+    @past.size >= old @past.size and every at, was in old @past { @past[at].has_same_answers(was) }
+  }
   // Only a reveal changes the totals, or the number of the round.
   claim every method except [reveal_round] { @has_same_totals(old self) }
 
 pub spec fn Quiz.has_same_totals(self, other: Quiz) -> Bool {
-  identical(@standings, other.standings) and @revealed_count == other.revealed_count
+  identical(@standings, other.standings) and identical(@past, other.past)
 }
 
-pub type OutOfTurn = no_round | round_in_play | already_closed
+pub type OutOfTurn = no_round | round_in_play | already_closed | not_revealed
 
 pub OutOfTurn is Shown {
   fn text(self) -> Text {
@@ -24,19 +31,20 @@ pub OutOfTurn is Shown {
       :no_round => "no question is in play"
       :round_in_play => "reveal or cancel this round first"
       :already_closed => "this round is already closed"
+      :not_revealed => "no revealed round has that number"
     }
   }
 }
 
 pub fn Quiz.new() -> Quiz {
-  claim result.round is none and result.revealed_count == 0
+  claim result.round is none and result.past.is_empty()
   claim every player: Text { result.standings.tally(player) == standings.Tally {} }
 
   Quiz {}
 }
 
 // The number of the round that's in play, or else of the next one.
-pub fn Quiz.round_number(self) -> Int { @revealed_count + 1 }
+pub fn Quiz.round_number(self) -> Int { @past.size + 1 }
 
 pub fn Quiz.ask(edit self, question: Str, take truth: Sealed) {
   // A new question never wipes out answers that are waiting for their reveal.
@@ -98,47 +106,30 @@ pub fn Quiz.cancel(edit self) {
   @round = none
 }
 
-// Whether each player who had answered in `before` has gained one round and that answer's score,
-// and everyone else nothing.
-pub spec fn Quiz.has_scored(self, before: Quiz) -> Bool {
-  before.round is some(round) and every player: Text {
-    was = before.standings.tally(player)
-    now = @standings.tally(player)
-    now.rounds == was.rounds + (if round.has_answer_from(player) { 1 } else { 0 })
-      and now.total == was.total + round.score_of(player)
-  }
+// Whether the round that was in play in `before` now follows the same earlier rounds.
+pub spec fn Quiz.has_revealed(self, before: Quiz) -> Bool {
+  before.round is some(round)
+    and @past.last() is some(latest)
+    and round.is_kept_as(latest)
+    and identical(@past, before.past + [latest])
 }
 
-pub fn Quiz.reveal_round(edit self) -> Results {
-  // The round is gone, so it can't be answered or counted again.
+pub fn Quiz.reveal_round(edit self) {
+  // The round is out of play, so it can't be answered or counted again.
   claim @round is none
   claim succeeds == (old @round is not none)
-  claim if succeeds {
-    @revealed_count == old @revealed_count + 1
-  } else {
-    identical(self, old self)
-  }
-
-  claim if succeeds { old @round is some(round) and result.are_of(round) }
-
-  // Each total grows by just what the results show for that player.
-  claim if succeeds {
-    every player: Text {
-      standings.has_gained(
-        (old @standings).tally(player),
-        @standings.tally(player),
-        player,
-        result.answers,
-      )
-    }
-  }
-
-  // Nobody is charged twice, for a round that they skipped, or for someone else's answer.
-  claim if succeeds { @has_scored(old self) }
+  claim if succeeds { @has_revealed(old self) } else { identical(self, old self) }
 
   round = @round.take() else fail OutOfTurn.no_round
-  results = round.unseal()
-  @standings.add_round(results.answers)
-  @revealed_count += 1
-  results
+  revealed = round.unseal()
+  @standings.add_round(revealed)
+  @past.push(revealed)
+}
+
+pub fn Quiz.past_round(self, number: Int) -> read PastRound {
+  claim succeeds == (1 <= number <= @past.size)
+  claim if succeeds { identical(result, @past[number - 1]) }
+
+  if not (1 <= number <= @past.size) { fail OutOfTurn.not_revealed }
+  @past[number - 1]
 }

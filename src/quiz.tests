@@ -61,7 +61,7 @@ fn Quiz.take_step(edit self, step: Step) -> Bool {
       :answer(player, value) => _ = @answer(player.name, value.quantity())
       :close => @close()
       :cancel => @cancel()
-      :show => _ = @reveal_round()
+      :show => @reveal_round()
     }
   } catch _ {
     return false

@@ -1,8 +1,8 @@
 // The longer texts that the room sends. None ends with a line break.
 import unicode
 import ./catalog
+import ./past_rounds { PastRound }
 import ./quiz { Quiz }
-import ./rounds { Results }
 import ./scores
 import ./standings { Standings }
 
@@ -66,26 +66,27 @@ pub fn status(quiz: Quiz) -> Text {
   "Round {quiz.round_number()}: {round.question}\nDimension: {round.dimension.describe()}. {progress}"
 }
 
-pub fn results(round_number: Int, results: Results) -> Text {
+pub fn results(round_number: Int, round: PastRound) -> Text {
   claim result.starts_with(
-    "Round {round_number} revealed: {results.question}\nThe true value is {results.truth}.\n"
+    "Round {round_number} revealed: {round.question}\nThe true value is {round.truth.typed}.\n"
   )
 
   // Each answer has a row below the headings, with all of its cells in the right columns.
-  claim results.answers.is_empty() or any indented_table(rows, _) returned drawn {
+  claim round.answers.is_empty() or any indented_table(rows, _) returned drawn {
     result.ends_with(drawn)
-      and rows.size == results.answers.size + 1
+      and rows.size == round.marks().size + 1
       and rows[0] == ["Player", "Converted", "Score", "Typed"]
-      and every at, marked in results.answers {
+      and every at, marked in round.marks() {
         rows[at + 1] == [marked.player, marked.converted, scores.format(marked.score), marked.typed]
       }
   }
 
-  heading = "Round {round_number} revealed: {results.question}\nThe true value is {results.truth}."
-  if results.answers.is_empty() { return "{heading}\nNobody answered." }
+  heading =
+    "Round {round_number} revealed: {round.question}\nThe true value is {round.truth.typed}."
+  if round.answers.is_empty() { return "{heading}\nNobody answered." }
 
   var rows: List<List<Text>> = [["Player", "Converted", "Score", "Typed"]]
-  for marked in results.answers {
+  for marked in round.marks() {
     rows.push([marked.player, marked.converted, scores.format(marked.score), marked.typed])
   }
 

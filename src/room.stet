@@ -252,13 +252,10 @@ fn Room.obey_host(edit self, take order: HostCommand) {
 
   // Everyone is sent the results of the round that was in play, and the new totals.
   claim if succeeds and old order is :reveal_round {
-    any Quiz.reveal_round returned results {
-      old @quiz.round is some(round)
-        and results.are_of(round)
-        and @has_just_announced(
-          "\n{reports.results(old @quiz.revealed_count + 1, results)}\n{reports.totals(@quiz.standings)}\n"
-        )
-    }
+    @quiz.past.last() is some(round)
+      and @has_just_announced(
+        "\n{reports.results(@quiz.past.size, round)}\n{reports.totals(@quiz.standings)}\n"
+      )
   }
 
   number = @quiz.round_number()
@@ -276,8 +273,9 @@ fn Room.obey_host(edit self, take order: HostCommand) {
       @announce("Round {number} is canceled, and won't be scored.")
     }
     :reveal_round => {
-      results = @quiz.reveal_round()
-      @announce("\n{reports.results(number, results)}\n{reports.totals(@quiz.standings)}")
+      @quiz.reveal_round()
+      results = reports.results(number, @quiz.past_round(number))
+      @announce("\n{results}\n{reports.totals(@quiz.standings)}")
     }
   }
 }

@@ -1,8 +1,8 @@
 // One question and its answers. They and the true value stay sealed, and the only
 // code that may open a seal is `Round.unseal`, which uses the round up.
 import ./dimensions { Dimension }
+import ./past_rounds { PastRound }
 import ./quantities { Quantity }
-import ./scores { Score }
 import ./seals { Sealed }
 
 pub type Round {
@@ -26,11 +26,6 @@ pub type Round {
 pub spec fn Round.true_value(self) -> Quantity { @truth.open() }
 
 pub spec fn Round.answer_from(self, player: Str) -> Quantity? { (try @answers.get(player)).open() }
-
-pub spec fn Round.score_of(self, player: Str) -> Int {
-  answer = @answer_from(player) else return 0
-  scores.score(answer.log_size, @true_value().log_size)
-}
 
 pub spec fn Round.has_same_question(self, other: Round) -> Bool {
   @question == other.question and identical(@true_value(), other.true_value())
@@ -103,84 +98,17 @@ pub fn Round.close(edit self) {
   @is_open = false
 }
 
-// `converted` is the answer in the question's units.
-pub data Marked { player: Text, typed: Text, converted: Text, score: Score }
-
-// The best answer comes first.
-pub data Results { question: Text, truth: Text, answers: List<Marked> }
-
-// Whether this has the answer as it was typed, in the truth's units, and with its score.
-spec fn Marked.shows(self, answer: Quantity, truth: Quantity) -> Bool {
-  opaque
-  answer.dimension() == truth.dimension()
-    and @typed == answer.typed
-    and @converted == answer.in_units_of(truth)
-    and @score == scores.score(answer.log_size, truth.log_size)
+// Whether `past` has this round's question, its true value and just its answers.
+pub spec fn Round.is_kept_as(self, past: PastRound) -> Bool {
+  past.question == @question
+    and identical(past.truth, @true_value())
+    and every player: Text { identical(past.answers.get(player), @answer_from(player)) }
 }
 
-// Whether these are the round's question and true value, and each of its answers once, under its
-// player's name, best first.
-pub spec fn Results.are_of(self, round: Round) -> Bool {
-  @question == round.question
-    and @truth == round.true_value().typed
-    and @answers.size == round.answer_count()
-    and (every player: Text {
-      @answers.count(marked => marked.player == player)
-        == if round.has_answer_from(player) { 1 } else { 0 }
-    })
-    and (every at in 1..@answers.size { @answers[at - 1].score <= @answers[at].score })
-    and every marked in @answers {
-      round.answer_from(marked.player) is some(answer) and marked.shows(answer, round.true_value())
-    }
-}
+pub fn Round.unseal(take self) -> PastRound {
+  claim (old self).is_kept_as(result)
 
-pub fn Round.unseal(take self) -> Results {
-  claim result.are_of(old self)
-  claim every player: Text {
-    result.answers.sum(marked => if marked.player == player { marked.score } else { 0 })
-      == (old self).score_of(player)
-  } by {
-    sum_of_equal_scores(result.answers, player, (old self).score_of(player))
-  }
-
-  truth = @truth.open()
-  var answers = List<Marked>()
-  for player, answer in @answers {
-    invariant answers.size + _rest.size() == @answers.size
-    invariant every name: Text {
-      answers.count(marked => marked.player == name)
-        == if @answers.has(name) and not _rest.has(name) { 1 } else { 0 }
-    }
-
-    // Each row so far shows its own player's answer.
-    invariant every marked in answers {
-      @answer_from(marked.player) is some(given) and marked.shows(given, truth)
-    }
-
-    answers.push(mark(player, answer.open(), truth))
-  }
-
-  answers.sort_by(marked => marked.score)
-  Results { question: @question, truth: truth.typed, answers }
-}
-
-proof fn sum_of_equal_scores(answers: [Marked], player: Text, score: Int) {
-  require every marked in answers {
-    if marked.player == player { marked.score == score }
-  }
-
-  claim answers.sum(marked => if marked.player == player { marked.score } else { 0 })
-    == score * answers.count(marked => marked.player == player)
-}
-
-fn mark(player: Str, answer: Quantity, truth: Quantity) -> Marked {
-  proved require answer.dimension() == truth.dimension()
-  claim result.player == player and result.shows(answer, truth)
-
-  Marked {
-    player,
-    typed: answer.typed,
-    converted: answer.in_units_of(truth),
-    score: scores.score(answer.log_size, truth.log_size),
-  }
+  var answers = Map<Text, Quantity>()
+  for player, answer in @answers { answers[player] = answer.open() }
+  PastRound.new(@question, @truth.open(), answers)
 }

@@ -1,4 +1,5 @@
 import ./dimensions
+import ./past_rounds { Marked }
 
 fn whale() -> Round { Round.new("Mass of a blue whale?", Sealed.parse("150 t")) }
 
@@ -7,14 +8,12 @@ test "each player's last answer is converted and scored, best first" {
   round.answer("Ann", Sealed.parse("1 kg"))
   round.answer("Bo", Sealed.parse("15000 kg"))
   round.answer("Ann", Sealed.parse("3e8 g"))
-  expect round.unseal() == Results {
-    question: "Mass of a blue whale?",
-    truth: "150 t",
-    answers: [
-      Marked { player: "Ann", typed: "3e8 g", converted: "300 t", score: 301_030 },
-      Marked { player: "Bo", typed: "15000 kg", converted: "15 t", score: 1_000_000 },
-    ],
-  }
+  past = round.unseal()
+  expect past.question == "Mass of a blue whale?" and past.truth.typed == "150 t"
+  expect past.marks() == [
+    Marked { player: "Ann", typed: "3e8 g", converted: "300 t", score: 301_030 },
+    Marked { player: "Bo", typed: "15000 kg", converted: "15 t", score: 1_000_000 },
+  ]
 }
 
 test "an answer that's refused leaves the earlier one standing" {
@@ -26,7 +25,7 @@ test "an answer that's refused leaves the earlier one standing" {
 
   round.close()
   expect round.answer(each("Ann", "Bo"), Sealed.parse("150 t")) fails :closed
-  expect round.unseal().answers.map(marked => marked.typed) == ["100 t"]
+  expect round.unseal().marks().map(marked => marked.typed) == ["100 t"]
 }
 
-expect whale().unseal().answers.is_empty()
+expect whale().unseal().marks().is_empty()

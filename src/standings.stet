@@ -1,6 +1,6 @@
 // The running totals for the evening.
 import unicode
-import ./rounds { Marked }
+import ./past_rounds { PastRound }
 import ./scores { Score }
 
 pub data Tally { rounds: Size = 0, total: Score = 0 }
@@ -11,17 +11,18 @@ pub fn Standings.new() -> Standings { Standings {} }
 
 pub fn Standings.tally(self, player: Str) -> Tally { @tallies.get(player) else Tally {} }
 
-pub fn Standings.add_round(edit self, answers: [Marked]) {
+pub fn Standings.add_round(edit self, round: PastRound) {
   // Each player gains their own score, and nobody else's.
   claim every player: Text {
-    has_gained(old @tally(player), @tally(player), player, answers)
+    has_gained(old @tally(player), @tally(player), player, round)
   }
 
-  for marked in answers {
-    before = @tally(marked.player)
-    @tallies[marked.player] = Tally {
+  for player, answer in round.answers {
+    before = @tally(player)
+    score = scores.score(answer.log_size, round.truth.log_size)
+    @tallies[player] = Tally {
       rounds: Size.of(before.rounds + 1) else too_many_rounds(),
-      total: before.total.checked_add(marked.score) else too_many_rounds(),
+      total: before.total.checked_add(score) else too_many_rounds(),
     }
   }
 }
@@ -30,11 +31,14 @@ fn too_many_rounds() -> never {
   panic("even the worst scores take billions of rounds to overflow")
 }
 
-pub spec fn has_gained(before: Tally, after: Tally, player: Str, answers: [Marked]) -> Bool {
-  after.rounds == before.rounds + answers.count(marked => marked.player == player)
-    and after.total
-      == before.total
-        + answers.sum(marked => if marked.player == player { marked.score } else { 0 })
+spec fn has_gained(before: Tally, after: Tally, player: Str, round: PastRound) -> Bool {
+  after.rounds == before.rounds + (if round.answers.has(player) { 1 } else { 0 })
+    and after.total == before.total + round.score_of(player)
+}
+
+pub spec fn is_sum_of(tally: Tally, player: Str, rounds: [PastRound]) -> Bool {
+  tally.rounds == rounds.count(round => round.answers.has(player))
+    and tally.total == rounds.sum(round => round.score_of(player))
 }
 
 pub data Row { place: Int, player: Text, tally: Tally }

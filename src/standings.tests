@@ -1,14 +1,18 @@
-fn after(rounds: [List<(Text, Score)>]) -> List<Text> {
-  var standings = Standings.new()
-  for round in rounds {
-    standings.add_round(round.map(((player, score)) => Marked {
-      player,
-      typed: "",
-      converted: "",
-      score,
-    }))
+import ./quantities { Quantity }
+
+// Each answer misses a true value of 1 by just enough to get its score.
+fn round_with(scored: [(Text, Score)]) -> PastRound {
+  var answers = Map<Text, Quantity>()
+  for (player, score) in scored {
+    answers[player] = quantities.parse("{10.0.pow(F64(score) / 1e6)}")
   }
 
+  PastRound.new("How many?", quantities.parse("1"), answers)
+}
+
+fn after(rounds: [List<(Text, Score)>]) -> List<Text> {
+  var standings = Standings.new()
+  for round in rounds { standings.add_round(round_with(round)) }
   standings.rows().map(row => "{row.place} {row.player} {scores.format(row.tally.total)}")
 }
 

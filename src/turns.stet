@@ -19,7 +19,7 @@ spec fn has_obeyed(now: Quiz, before: Quiz, order: HostCommand) -> Bool {
       and now.has_same_totals(before)
     (:close, some(round)) if round.is_open => now.has_closed(before) and now.has_same_totals(before)
     (:cancel, some(_)) => now.round is none and now.has_same_totals(before)
-    (:reveal_round, some(_)) => now.round is none and now.has_scored(before)
+    (:reveal_round, some(_)) => now.round is none and now.has_revealed(before)
     else => identical(now, before)
   }
 }

@@ -1,0 +1,86 @@
+// A round that has been revealed. It's kept for the evening, and its values are no longer secret.
+import ./quantities { Quantity }
+import ./scores { Score }
+
+pub type PastRound {
+  pub readonly question: Text,
+  pub readonly truth: Quantity,
+  pub readonly answers: Map<Text, Quantity>,  // By the player's name.
+}
+  // Every answer can be converted to the true value's units.
+  claim every _, answer in @answers { answer.dimension() == @truth.dimension() }
+
+pub spec fn PastRound.has_same_answers(self, other: PastRound) -> Bool {
+  @question == other.question and identical(@answers, other.answers)
+}
+
+pub spec fn PastRound.score_of(self, player: Str) -> Int {
+  answer = @answers.get(player) else return 0
+  scores.score(answer.log_size, @truth.log_size)
+}
+
+pub fn PastRound.new(
+  take question: Text,
+  take truth: Quantity,
+  take answers: Map<Text, Quantity>,
+) -> PastRound {
+  proved require every _, answer in answers { answer.dimension() == truth.dimension() }
+
+  PastRound { question, truth, answers }
+}
+
+// `converted` is the answer in the true value's units.
+pub data Marked { player: Text, typed: Text, converted: Text, score: Score }
+
+// Whether this has the answer as it was typed, in the truth's units, and with its score.
+spec fn Marked.shows(self, answer: Quantity, truth: Quantity) -> Bool {
+  opaque
+  answer.dimension() == truth.dimension()
+    and @typed == answer.typed
+    and @converted == answer.in_units_of(truth)
+    and @score == scores.score(answer.log_size, truth.log_size)
+}
+
+pub fn PastRound.marks(self) -> List<Marked> {
+  // Each answer is there once, under its player's name, and the best comes first.
+  claim result.size == @answers.size
+  claim every player: Text {
+    result.count(marked => marked.player == player) == if @answers.has(player) { 1 } else { 0 }
+  }
+
+  claim every at in 1..result.size { result[at - 1].score <= result[at].score }
+  claim every marked in result {
+    @answers.get(marked.player) is some(answer) and marked.shows(answer, @truth)
+  }
+
+  var marks = List<Marked>()
+  for player, answer in @answers {
+    invariant marks.size + _rest.size() == @answers.size
+    invariant every name: Text {
+      marks.count(marked => marked.player == name)
+        == if @answers.has(name) and not _rest.has(name) { 1 } else { 0 }
+    }
+
+    // Each row so far shows its own player's answer.
+    invariant every marked in marks {
+      @answers.get(marked.player) is some(given) and marked.shows(given, @truth)
+    }
+
+    marks.push(mark(player, answer, @truth))
+  }
+
+  marks.sort_by(marked => marked.score)
+  marks
+}
+
+fn mark(player: Str, answer: Quantity, truth: Quantity) -> Marked {
+  proved require answer.dimension() == truth.dimension()
+  claim result.player == player and result.shows(answer, truth)
+
+  Marked {
+    player,
+    typed: answer.typed,
+    converted: answer.in_units_of(truth),
+    score: scores.score(answer.log_size, truth.log_size),
+  }
+}

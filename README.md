@@ -1,6 +1,6 @@
 # Estimation Duel
 
-A quiz server for a group of friends. The host asks about a physical quantity, and each player estimates it in any units. Answers stay sealed until the reveal, and then each scores the orders of magnitude that it missed by, so lower is better.
+A quiz server for a group of friends. The host asks about a physical quantity, and each player estimates it in any units. Answers stay sealed until the reveal, and then each scores the orders of magnitude that it missed by, so lower is better. Missing a round costs its worst score, or 1.000 if that's more, so a latecomer can still win.
 
 ## Running it
     stet build
@@ -29,7 +29,8 @@ Values look like `0.3 km`, `93 million miles`, `9.8 m/s^2`, `4 kJ/(kg K)`, `8000
       Player  Converted  Score  Typed
       Bo      113.398 t  0.121  250000 lbs
       Ann         300 t  0.301  3e8 g
-    Totals (most rounds first, then lowest total):
+    A miss costs 1.000.
+    Totals (lowest first):
       #  Player  Rounds  Total
       1  Bo           1  0.121
       2  Ann          1  0.301

@@ -31,7 +31,7 @@ fn with_whale_question(scenario: fn()) {
 // Has the host reveal the round, and returns the words of each row of answers.
 fn revealed_answers() -> List<Text> {
   (_, after_heading) = send("host", "reveal\n").cut_text("Typed\n")
-  (rows, _) = (after_heading else "").cut_text("Totals")
+  (rows, _) = (after_heading else "").cut_text("A miss costs")
   rows.lines().map(row => row.words().list().join(" "))
 }
 
@@ -53,7 +53,8 @@ test "two rounds, as a player sees them" with scenarios {
         Player  Converted  Score  Typed
         Bo          150 t  0.000  150000 kg
         Ann         300 t  0.301  3e8 g
-      Totals (most rounds first, then lowest total):
+      A miss costs 1.000.
+      Totals (lowest first):
         #  Player  Rounds  Total
         1  Bo           1  0.000
         2  Ann          1  0.301
@@ -361,7 +362,7 @@ test "a shutdown sends the totals, and nothing from the round in play" with scen
     send_sigterm()
     expect receive("ann").lines() == [
       "",
-      "Totals (most rounds first, then lowest total):",
+      "Totals (lowest first):",
       "  #  Player  Rounds  Total",
       "  1  Ann          1  1.000",
       "The server is stopping. Good night.",

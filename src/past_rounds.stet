@@ -6,17 +6,26 @@ pub type PastRound {
   pub readonly question: Text,
   pub readonly truth: Quantity,
   pub readonly answers: Map<Text, Quantity>,  // By the player's name.
+  pub readonly charge: Score,                 // What it costs to have no answer.
 }
   // Every answer can be converted to the true value's units.
   claim every _, answer in @answers { answer.dimension() == @truth.dimension() }
+  claim is_charge_for(@charge, @answers, @truth)
 
 pub spec fn PastRound.has_same_answers(self, other: PastRound) -> Bool {
   @question == other.question and identical(@answers, other.answers)
 }
 
-pub spec fn PastRound.score_of(self, player: Str) -> Int {
-  answer = @answers.get(player) else return 0
+// What this round adds to a player's total.
+pub spec fn PastRound.cost_to(self, player: Str) -> Int {
+  answer = @answers.get(player) else return @charge
   scores.score(answer.log_size, @truth.log_size)
+}
+
+// Nobody gains by sitting a round out.
+pub proof fn missing_never_pays(round: PastRound, absent: Text, other: Text) {
+  require not round.answers.has(absent)
+  claim round.cost_to(absent) >= round.cost_to(other)
 }
 
 pub fn PastRound.new(
@@ -26,7 +35,31 @@ pub fn PastRound.new(
 ) -> PastRound {
   proved require every _, answer in answers { answer.dimension() == truth.dimension() }
 
-  PastRound { question, truth, answers }
+  charge = charge_for(answers, truth)
+  PastRound { question, truth, answers, charge }
+}
+
+// Whether this is the worst score, or 1.000 if that's more. With no answers, it's nothing.
+spec fn is_charge_for(charge: Int, answers: Map<Text, Quantity>, truth: Quantity) -> Bool {
+  if answers.is_empty() { return charge == 0 }
+
+  charge >= 1_000_000
+    and (every _, answer in answers { scores.score(answer.log_size, truth.log_size) <= charge })
+    and (charge == 1_000_000
+      or any _, answer in answers { scores.score(answer.log_size, truth.log_size) == charge })
+}
+
+fn charge_for(answers: Map<Text, Quantity>, truth: Quantity) -> Score {
+  claim is_charge_for(result, answers, truth)
+
+  if answers.is_empty() { return 0 }
+
+  var worst: Score = scores.per_order
+  for _, answer in answers {
+    worst = max(worst, scores.score(answer.log_size, truth.log_size))
+  }
+
+  worst
 }
 
 // `converted` is the answer in the true value's units.

@@ -23,14 +23,14 @@ data Model {
   truth: Value? = none,
   is_closed: Bool = false,
   answers: Map<Player, Value> = Map(),
-  misses: List<(Player, Int)> = [],
+  revealed: List<Map<Player, Int>> = [],  // The scores in each round.
 }
 
 // Both versions return whether the step was allowed.
 fn Model.take_step(edit self, step: Step) -> Bool {
   truth = @truth else {
     :ask(value) = step else return false
-    self = Model { truth: value, misses: @misses }
+    self = Model { truth: value, revealed: @revealed }
     return true
   }
 
@@ -43,15 +43,28 @@ fn Model.take_step(edit self, step: Step) -> Bool {
     :close => return not replace(edit @is_closed, true)
     :cancel => @truth = none
     :show => {
-      for player, value in @answers {
-        @misses.push((player, (value.order() - truth.order()).abs()))
-      }
-
+      var scores = Map<Player, Int>()
+      for player, value in @answers { scores[player] = (value.order() - truth.order()).abs() }
+      @revealed.push(scores)
       @truth = none
     }
   }
 
   true
+}
+
+fn Model.tally(self, player: Player) -> Tally {
+  var rounds = 0, total = 0
+  for scores in @revealed {
+    if scores.get(player) is some(score) {
+      rounds += 1
+      total += score
+    } else if scores.values().max() is some(worst) {
+      total += max(worst, 1)
+    }
+  }
+
+  Tally { rounds, total: total * 1_000_000 }
 }
 
 fn Quiz.take_step(edit self, step: Step) -> Bool {
@@ -77,9 +90,7 @@ test "an evening agrees with a plain model" (evening: List<(Value, List<Step>)>)
     for step in [Step.ask(truth)].list() + steps + [Step.show] {
       expect quiz.take_step(step) == model.take_step(step)
       for player in Player.all {
-        misses = model.misses.filter(miss => miss.0 == player)
-        expect quiz.standings.tally(player.name)
-          == Tally { rounds: misses.size, total: misses.sum(miss => miss.1) * 1_000_000 }
+        expect quiz.standings.tally(player.name) == model.tally(player)
       }
     }
   }

@@ -8,7 +8,8 @@ import ./standings { Standings }
 
 pub const help = """
   Estimate each quantity in any units. Your score is how many orders of magnitude
-  you miss by, so lower is better.
+  you miss by, so lower is better. Missing a round costs its worst score, or
+  1.000 if that's more.
   Players:
     join NAME             take a seat for the evening
     rejoin NAME CODE      come back after being cut off
@@ -71,9 +72,10 @@ pub fn results(round_number: Int, round: PastRound) -> Text {
     "Round {round_number} revealed: {round.question}\nThe true value is {round.truth.typed}.\n"
   )
 
-  // Each answer has a row below the headings, with all of its cells in the right columns.
+  // Each answer has a row below the headings, with all of its cells in the right columns, and
+  // the charge follows.
   claim round.answers.is_empty() or any indented_table(rows, _) returned drawn {
-    result.ends_with(drawn)
+    result.ends_with("{drawn}\nA miss costs {scores.format(round.charge)}.")
       and rows.size == round.marks().size + 1
       and rows[0] == ["Player", "Converted", "Score", "Typed"]
       and every at, marked in round.marks() {
@@ -90,7 +92,8 @@ pub fn results(round_number: Int, round: PastRound) -> Text {
     rows.push([marked.player, marked.converted, scores.format(marked.score), marked.typed])
   }
 
-  "{heading}\n{indented_table(rows, [:left, :right, :right, :left])}"
+  drawn = indented_table(rows, [:left, :right, :right, :left])
+  "{heading}\n{drawn}\nA miss costs {scores.format(round.charge)}."
 }
 
 pub fn totals(standings: Standings) -> Text {
@@ -113,7 +116,7 @@ pub fn totals(standings: Standings) -> Text {
     rows.push(["{row.place}", row.player, "{row.tally.rounds}", scores.format(row.tally.total)])
   }
 
-  heading = "Totals (most rounds first, then lowest total):"
+  heading = "Totals (lowest first):"
   "{heading}\n{indented_table(rows, [:right, :left, :right, :right])}"
 }
 

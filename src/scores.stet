@@ -5,7 +5,7 @@ import ./quantities { LogSize }
 // conversion, so an exact answer scores zero in any units, and totals add up exactly.
 pub type Score = Int where it >= 0
 
-const per_order = 1_000_000
+pub const per_order = 1_000_000
 
 // The absolute log of the answer over the truth, which is the distance between their logs.
 pub fn score(answer: LogSize, truth: LogSize) -> Score {

@@ -5,27 +5,40 @@ import ./scores { Score }
 
 pub data Tally { rounds: Size = 0, total: Score = 0 }
 
-pub type Standings { tallies: Map<Text, Tally> = Map() }
+pub type Standings {
+  tallies: Map<Text, Tally> = Map(),
+  all_charges: Score = 0,  // The total of someone who has missed every round.
+}
+  claim every _, tally in @tallies { tally.rounds >= 1 }
 
 pub fn Standings.new() -> Standings { Standings {} }
 
-pub fn Standings.tally(self, player: Str) -> Tally { @tallies.get(player) else Tally {} }
+pub fn Standings.tally(self, player: Str) -> Tally {
+  @tallies.get(player) else Tally { total: @all_charges }
+}
 
 pub fn Standings.add_round(edit self, round: PastRound) {
-  // Each player gains their own score, and nobody else's.
+  // Each player gains their own score or else the charge, even one who has yet to join.
   claim every player: Text {
     has_gained(old @tally(player), @tally(player), player, round)
   }
 
   for player, answer in round.answers {
     before = @tally(player)
-    score = scores.score(answer.log_size, round.truth.log_size)
     @tallies[player] = Tally {
       rounds: Size.of(before.rounds + 1) else too_many_rounds(),
-      total: before.total.checked_add(score) else too_many_rounds(),
+      total: add(before.total, scores.score(answer.log_size, round.truth.log_size)),
     }
   }
+
+  for player, edit tally in @tallies {
+    if not round.answers.has(player) { tally.total = add(tally.total, round.charge) }
+  }
+
+  @all_charges = add(@all_charges, round.charge)
 }
+
+fn add(total: Score, cost: Score) -> Score { total.checked_add(cost) else too_many_rounds() }
 
 fn too_many_rounds() -> never {
   panic("even the worst scores take billions of rounds to overflow")
@@ -33,30 +46,28 @@ fn too_many_rounds() -> never {
 
 spec fn has_gained(before: Tally, after: Tally, player: Str, round: PastRound) -> Bool {
   after.rounds == before.rounds + (if round.answers.has(player) { 1 } else { 0 })
-    and after.total == before.total + round.score_of(player)
+    and after.total == before.total + round.cost_to(player)
 }
 
 pub spec fn is_sum_of(tally: Tally, player: Str, rounds: [PastRound]) -> Bool {
   tally.rounds == rounds.count(round => round.answers.has(player))
-    and tally.total == rounds.sum(round => round.score_of(player))
+    and tally.total == rounds.sum(round => round.cost_to(player))
 }
 
 pub data Row { place: Int, player: Text, tally: Tally }
 
-// Lower is better. Rounds come first, or skipping a round would beat any answer but an exact one.
-// Totals that look the same in the table count as a tie.
-fn Tally.rank(self) -> (Int, Int) { (-@rounds, scores.thousandths(@total)) }
+// Lower is better. Totals that look the same in the table count as a tie.
+fn Tally.rank(self) -> Int { scores.thousandths(@total) }
 
 spec fn Tally.beats(self, other: Tally) -> Bool {
-  if @rounds != other.rounds { return @rounds > other.rounds }
   scores.thousandths(@total) < scores.thousandths(other.total)
 }
 
-// Everyone who has been scored, leader first. Those who tie share a place.
+// Everyone who has answered a round that counts, leader first. Those who tie share a place.
 pub fn Standings.rows(self) -> List<Row> {
   claim result.size == @tallies.size
-  claim every player, _ in @tallies {
-    any row in result { row.player == player }
+  claim every player: Text {
+    (any row in result { row.player == player }) == (@tally(player).rounds >= 1)
   }
 
   claim every row in result { row.tally == @tally(row.player) }

@@ -23,9 +23,20 @@ test "the lowest total leads" {
     == ["1 Bo 0.500", "2 Ann 2.100"]
 }
 
-test "skipping a round doesn't pay" {
-  expect after([[("Ann", 0), ("Bo", 500_000)], [("Bo", 9_000_000)]])
-    == ["1 Bo 9.500", "2 Ann 0.000"]
+test "a missed round costs its worst score, or 1.000 if that's more" {
+  first: List<(Text, Score)> = [("Ann", 0), ("Bo", 500_000)]
+  expect after([first, [("Bo", 9_000_000)]]) == ["1 Ann 9.000", "2 Bo 9.500"]
+  expect after([first, [("Bo", 200_000)]]) == ["1 Bo 0.700", "2 Ann 1.000"]
+  expect after([first, []]) == ["1 Ann 0.000", "2 Bo 0.500"]
+}
+
+test "a latecomer is charged for the earlier rounds, and can still win" {
+  expect after([[("Ann", 100_000)], [("Ann", 2_000_000), ("Cy", 0)]])
+    == ["1 Cy 1.000", "2 Ann 2.100"]
+}
+
+test "the number of rounds doesn't break a tie" {
+  expect after([[("Bo", 1_000_000)], [("Ann", 0), ("Bo", 0)]]) == ["1 Ann 1.000", "1 Bo 1.000"]
 }
 
 test "totals that look the same share a place" {

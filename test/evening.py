@@ -68,10 +68,10 @@ def play_largest_round(host, names, players):
     scores = {name: abs(math.log10((number + 1) / 157)) for number, name in enumerate(names)}
     for client in [host, *players]:
         client.read_until("  Player")
-        rows = [line.split(None, 2) for line in client.read_until("Totals")[:-1]]
+        rows = [line.split(None, 2) for line in client.read_until("A miss costs 2.196.")[:-1]]
         assert {row[0]: row[1] for row in rows} == {name: str(int(name[:3]) + 1) for name in names}
 
-        totals = [line.split() for line in client.read_until("  200")[1:]]
+        totals = [line.split() for line in client.read_until("  200")[2:]]
         assert totals[0][1] == names[156]
         assert all(abs(float(row[3]) - scores[row[1]]) < 0.000501 for row in totals)
         assert len(totals) == MAX_PLAYERS

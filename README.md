@@ -20,6 +20,7 @@ Everyone connects with a line client, such as `nc 127.0.0.1 9000`, and types:
 | Host | `close` | Stops taking answers |
 | Host | `reveal` | Closes the round if it's open, and shows and scores it |
 | Host | `cancel` | Throws the round away unseen |
+| Host or player | `results 2` | Shows you a revealed round as it now stands |
 | Anyone | `status`, `scores`, `units`, `help`, `quit` | Shows the question, the totals, the units or the commands, or leaves |
 
 Values look like `0.3 km`, `93 million miles`, `9.8 m/s^2`, `4 kJ/(kg K)`, `8000 square miles` or `-40 °F`. If Bo also joins and answers `250000 lbs`, the reveal is:

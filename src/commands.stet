@@ -11,6 +11,7 @@ pub type Command =
   | for_host(HostCommand)
   | status
   | scores
+  | results(round_number: Int)
   | help
   | units
   | quit
@@ -34,7 +35,8 @@ spec fn asks(text: Str, question: Str, truth: Sealed) -> Bool {
   text.parts('=') is [before, after] and question == before.trim() and truth.is_reading_of(after)
 }
 
-// Whether the line has this command's word, and its value or key. It leaves out names and codes.
+// Whether the line has this command's word, and its value, key or number. It leaves out names and
+// codes.
 spec fn Command.is_typed_in(self, line: Str) -> Bool {
   (first, after) = line.cut(' ')
   verb = first.lower_ascii()
@@ -48,6 +50,7 @@ spec fn Command.is_typed_in(self, line: Str) -> Bool {
     :host(key) => verb == "host" and key == rest
     :join(_) => verb == "join"
     :rejoin(_, _) => verb == "rejoin"
+    :results(number) => verb == "results" and rest.parse_digits(10) == number
     :nothing_typed | :status | :scores | :help | :units | :quit => true
   }
 }
@@ -75,6 +78,7 @@ pub fn parse(bytes: [u8]) -> Command {
     ("reveal", []) => :for_host(:reveal_round)
     ("status", []) => :status
     ("scores", []) => :scores
+    ("results", _) => :results(parse_round_number(rest, "results N"))
     ("help", _) => :help
     ("units", _) => :units
     ("quit", []) => :quit
@@ -105,6 +109,10 @@ fn parse_question(text: Str) -> HostCommand {
   fail BadLine.usage("ask QUESTION = VALUE, with just one =")
 }
 
+fn parse_round_number(text: Str, form: Str) -> Int {
+  text.parse_digits(10) else fail BadLine.usage("{form}, where N is a revealed round's number")
+}
+
 expect parse(" JOIN\tAnn ") is :join("Ann")
 expect parse(each("answer -4 °C", "-4 °C")) is :answer(guess) and guess.open().typed == "-4 °C"
 
@@ -115,6 +123,8 @@ expect parse(
   each("ask A whale? 150 t", "ask = 150 t", "ask whale = 150 t = 1.5e5 kg")
 ) fails :usage(_)
 
+expect parse("Results  12") is :results(12)
+expect parse("results {each("", "two", "-1", "1.5", "1 2", "9".repeat(20))}") fails :usage(_)
 expect parse("join") fails :usage(_)
 expect parse("join \u{1b}[2J") fails :unprintable
 expect parse([0xff]) fails :unprintable

@@ -128,6 +128,26 @@ test "a canceled round is never shown or scored" with scenarios {
   })
 }
 
+test "a revealed round is shown again, just to whoever asks, and no other is" with scenarios {
+  with_whale_question(() => {
+    _ = (send("ann", "15 t\n"), send("host", "reveal\nask A day? = 24 h\n"), send("ann", "1 h\n"))
+    _ = (receive("host"), receive("bo"), receive("visitor"))
+    asker = each("host", "bo")
+    expect send(asker, "results 1\n").lines() == [
+      "Round 1 revealed: Mass of a blue whale?",
+      "The true value is 150 t.",
+      "  Player  Converted  Score  Typed",
+      "  Ann          15 t  1.000  15 t",
+      "A miss costs 1.000.",
+    ]
+
+    lines = "results 0\nresults 2\nresults 3\n"
+    expect send(asker, lines) == "Refused: no revealed round has that number.\n".repeat(3)
+    expect send("visitor", "results 1\n{lines}") == "Refused: first type: join NAME.\n".repeat(4)
+    expect receive("ann") == ""
+  })
+}
+
 test "someone who joins late is told the question" with scenarios {
   with_whale_question(() => {
     _ = send("ann", "100 t\n")

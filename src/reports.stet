@@ -22,6 +22,7 @@ pub const help = """
     cancel                throw the round away unseen
   Everyone:
     status, scores        show the question again, or the totals
+    results N             show revealed round N again
     units, help, quit
   """
 

@@ -213,9 +213,10 @@ fn Room.run(edit self, client: ClientId, take command: Command) {
       if not @is_host(client) { fail Refusal.not_host }
       @obey_host(order)
     }
-    :status | :scores if not @is_in(client) => fail Refusal.not_in
+    :status | :scores | :results(_) if not @is_in(client) => fail Refusal.not_in
     :status => @tell(client, reports.status(@quiz))
     :scores => @tell(client, reports.totals(@quiz.standings))
+    :results(number) => @tell(client, reports.results(number, @quiz.past_round(number)))
     :help => @tell(client, reports.help)
     :units => @tell(client, reports.unit_guide)
     :quit => @dismiss(client, "Goodbye.")

@@ -16,7 +16,13 @@ pub type Command =
   | units
   | quit
 
-pub type HostCommand = ask(question: Text, truth: Sealed) | close | cancel | reveal_round
+pub type HostCommand =
+  | ask(question: Text, truth: Sealed)
+  | close
+  | cancel
+  | reveal_round
+  | strike(round_number: Int)
+  | restore(round_number: Int)
 
 pub type BadLine = unprintable | unknown_command | usage(Text)
 
@@ -47,6 +53,8 @@ spec fn Command.is_typed_in(self, line: Str) -> Bool {
     :for_host(:close) => verb == "close"
     :for_host(:cancel) => verb == "cancel"
     :for_host(:reveal_round) => verb == "reveal"
+    :for_host(:strike(number)) => verb == "strike" and rest.parse_digits(10) == number
+    :for_host(:restore(number)) => verb == "restore" and rest.parse_digits(10) == number
     :host(key) => verb == "host" and key == rest
     :join(_) => verb == "join"
     :rejoin(_, _) => verb == "rejoin"
@@ -76,6 +84,8 @@ pub fn parse(bytes: [u8]) -> Command {
     ("close", []) => :for_host(:close)
     ("cancel", []) => :for_host(:cancel)
     ("reveal", []) => :for_host(:reveal_round)
+    ("strike", _) => :for_host(:strike(parse_round_number(rest, "strike N")))
+    ("restore", _) => :for_host(:restore(parse_round_number(rest, "restore N")))
     ("status", []) => :status
     ("scores", []) => :scores
     ("results", _) => :results(parse_round_number(rest, "results N"))

@@ -27,10 +27,12 @@ claim never uses Quiz.reveal_round except [Room.obey_host]
 claim never uses Room.obey_host except [Room.run]
 claim never uses Room.run except [Room.hear]
 
-// Nor is there another way to start, close or cancel a round.
+// Nor is there another way to start, close, cancel or amend a round.
 claim never uses Quiz.ask except [Room.obey_host]
 claim never uses Quiz.close except [Room.obey_host]
 claim never uses Quiz.cancel except [Room.obey_host]
+claim never uses Quiz.strike except [Room.obey_host]
+claim never uses Quiz.restore except [Room.obey_host]
 claim never uses Round.new except [Quiz.ask]
 claim never uses Round.close except [Quiz.close]
 
@@ -38,9 +40,9 @@ claim never uses Round.close except [Quiz.close]
 claim never uses Round.answer except [Quiz.answer]
 claim never uses Quiz.answer except [Room.answer]
 
-// Only a reveal makes a past round, or adds to the totals.
+// Only a reveal makes a past round, and only past rounds add to the totals.
 claim never uses PastRound.new except [Round.unseal]
-claim never uses Standings.add_round except [Quiz.reveal_round]
+claim never uses Standings.add_round except [Quiz.reveal_round, Standings.of]
 
 // Every line and every message passes the event loop's claims on whose it is.
 claim never uses Room.hear except [server.Server.handle]

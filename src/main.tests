@@ -100,7 +100,9 @@ test "a true value in degrees of temperature doesn't start a round about an angl
 test "only the host runs a round, and only players answer" with scenarios {
   with_whale_question(() => {
     _ = receive("visitor")
-    for line in ["ask Why? = 1 m\n", "close\n", "cancel\n", "reveal\n"] {
+    for line in [
+      "ask Why? = 1 m\n", "close\n", "cancel\n", "reveal\n", "strike 1\n", "restore 1\n",
+    ] {
       for connection in ["ann", "visitor"] {
         expect send(connection, line) == "Refused: only the host can do that.\n"
       }
@@ -145,6 +147,26 @@ test "a revealed round is shown again, just to whoever asks, and no other is" wi
     expect send(asker, lines) == "Refused: no revealed round has that number.\n".repeat(3)
     expect send("visitor", "results 1\n{lines}") == "Refused: first type: join NAME.\n".repeat(4)
     expect receive("ann") == ""
+  })
+}
+
+test "a struck round leaves the totals but keeps its number, until it's restored" with scenarios {
+  with_whale_question(() => {
+    _ = (send("ann", "15 t\n"), send("host", "reveal\n"), receive("ann"), receive("bo"))
+    results = send("bo", "results 1\n")
+    totals = send("bo", "scores\n")
+    struck = "Round 1 is struck, and doesn't count.\n"
+    expect send("host", "restore 1\n") == "Refused: that round isn't struck.\n"
+
+    _ = send("host", "strike 1\n")
+    expect receive("bo") == "\n{struck}Nobody has a score yet.\n"
+    expect send("bo", "results 1\n") == results + struck
+    expect send("bo", "status\n") == "Waiting for the host to ask round 2.\n"
+    expect send("host", "strike 1\n").starts_with("Refused: that round is struck")
+
+    _ = send("host", "restore 1\n")
+    expect receive("bo") == "\nRound 1 counts again.\n{totals}"
+    expect send("bo", "results 1\n") == results
   })
 }
 

@@ -7,17 +7,30 @@ pub type PastRound {
   pub readonly truth: Quantity,
   pub readonly answers: Map<Text, Quantity>,  // By the player's name.
   pub readonly charge: Score,                 // What it costs to have no answer.
+  pub readonly is_struck: Bool = false,
 }
   // Every answer can be converted to the true value's units.
   claim every _, answer in @answers { answer.dimension() == @truth.dimension() }
   claim is_charge_for(@charge, @answers, @truth)
+  // Nothing adds, changes or removes an answer, or changes the question.
+  claim every method { @has_same_answers(old self) }
 
 pub spec fn PastRound.has_same_answers(self, other: PastRound) -> Bool {
   @question == other.question and identical(@answers, other.answers)
 }
 
+pub spec fn PastRound.has_same_results(self, other: PastRound) -> Bool {
+  @has_same_answers(other) and identical(@truth, other.truth) and @charge == other.charge
+}
+
+// Whether this is one of the rounds that the table credits to a player.
+pub spec fn PastRound.counts_for(self, player: Str) -> Bool {
+  not @is_struck and @answers.has(player)
+}
+
 // What this round adds to a player's total.
 pub spec fn PastRound.cost_to(self, player: Str) -> Int {
+  if @is_struck { return 0 }
   answer = @answers.get(player) else return @charge
   scores.score(answer.log_size, @truth.log_size)
 }
@@ -60,6 +73,33 @@ fn charge_for(answers: Map<Text, Quantity>, truth: Quantity) -> Score {
   }
 
   worst
+}
+
+pub type BadAmendment = struck | not_struck
+
+pub BadAmendment is Shown {
+  fn text(self) -> Text {
+    match self {
+      :struck => "that round is struck; to bring it back, type: restore N"
+      :not_struck => "that round isn't struck"
+    }
+  }
+}
+
+pub fn PastRound.strike(edit self) {
+  claim succeeds == not old @is_struck
+  claim @is_struck and @has_same_results(old self)
+
+  if @is_struck { fail BadAmendment.struck }
+  @is_struck = true
+}
+
+pub fn PastRound.restore(edit self) {
+  claim succeeds == old @is_struck
+  claim not @is_struck and @has_same_results(old self)
+
+  if not @is_struck { fail BadAmendment.not_struck }
+  @is_struck = false
 }
 
 // `converted` is the answer in the true value's units.

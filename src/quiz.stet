@@ -16,8 +16,8 @@ pub type Quiz {
   claim every method {
     @past.size >= old @past.size and every at, was in old @past { @past[at].has_same_answers(was) }
   }
-  // Only a reveal changes the totals, or the number of the round.
-  claim every method except [reveal_round] { @has_same_totals(old self) }
+  // Only these change the totals, or a revealed round.
+  claim every method except [reveal_round, strike, restore] { @has_same_totals(old self) }
 
 pub spec fn Quiz.has_same_totals(self, other: Quiz) -> Bool {
   identical(@standings, other.standings) and identical(@past, other.past)
@@ -111,6 +111,7 @@ pub spec fn Quiz.has_revealed(self, before: Quiz) -> Bool {
   before.round is some(round)
     and @past.last() is some(latest)
     and round.is_kept_as(latest)
+    and not latest.is_struck
     and identical(@past, before.past + [latest])
 }
 
@@ -127,9 +128,54 @@ pub fn Quiz.reveal_round(edit self) {
 }
 
 pub fn Quiz.past_round(self, number: Int) -> read PastRound {
-  claim succeeds == (1 <= number <= @past.size)
+  claim succeeds == @has_past_round(number)
   claim if succeeds { identical(result, @past[number - 1]) }
 
+  @past[@position_of(number)]
+}
+
+pub spec fn Quiz.has_past_round(self, number: Int) -> Bool { 1 <= number <= @past.size }
+
+fn Quiz.position_of(self, number: Int) -> Size {
   if not (1 <= number <= @past.size) { fail OutOfTurn.not_revealed }
-  @past[number - 1]
+  number - 1
+}
+
+// Whether the round in play, and each revealed round but this one, are as they were in `before`.
+spec fn Quiz.has_amended_only(self, before: Quiz, number: Int) -> Bool {
+  before.has_past_round(number)
+    and identical(@round, before.round)
+    and @past.size == before.past.size
+    and every at, was in before.past { at == number - 1 or identical(@past[at], was) }
+}
+
+pub spec fn Quiz.counts(self, number: Int) -> Bool {
+  @has_past_round(number) and not @past[number - 1].is_struck
+}
+
+pub spec fn Quiz.is_struck(self, number: Int) -> Bool {
+  @has_past_round(number) and @past[number - 1].is_struck
+}
+
+// Whether the only change is that this round has been struck, or restored.
+pub spec fn Quiz.has_toggled(self, before: Quiz, number: Int) -> Bool {
+  @has_amended_only(before, number)
+    and @is_struck(number) != before.is_struck(number)
+    and @past[number - 1].has_same_results(before.past[number - 1])
+}
+
+pub fn Quiz.strike(edit self, number: Int) {
+  claim succeeds == (old self).counts(number)
+  claim if succeeds { @has_toggled(old self, number) } else { identical(self, old self) }
+
+  @past[@position_of(number)].strike()
+  @standings = Standings.of(@past)
+}
+
+pub fn Quiz.restore(edit self, number: Int) {
+  claim succeeds == (old self).is_struck(number)
+  claim if succeeds { @has_toggled(old self, number) } else { identical(self, old self) }
+
+  @past[@position_of(number)].restore()
+  @standings = Standings.of(@past)
 }

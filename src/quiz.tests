@@ -17,49 +17,66 @@ fn Value.quantity(self) -> Sealed { Sealed.parse("1e{@exponent} {@measure.symbol
 
 fn Value.order(self) -> Int { @exponent + @measure.exponent }
 
-type Step = ask(Value) | answer(Player, Value) | close | cancel | show
+type Number = Int where 0 <= it <= 4
+
+type Step =
+  | ask(Value)
+  | answer(Player, Value)
+  | close
+  | cancel
+  | show
+  | strike(Number)
+  | restore(Number)
+
+data Played { truth: Value, answers: Map<Player, Value>, is_struck: Bool = false }
 
 data Model {
   truth: Value? = none,
   is_closed: Bool = false,
   answers: Map<Player, Value> = Map(),
-  revealed: List<Map<Player, Int>> = [],  // The scores in each round.
+  revealed: List<Played> = [],
 }
 
 // Both versions return whether the step was allowed.
 fn Model.take_step(edit self, step: Step) -> Bool {
-  truth = @truth else {
-    :ask(value) = step else return false
-    self = Model { truth: value, revealed: @revealed }
-    return true
-  }
-
   match step {
-    :ask(_) => return false
+    :ask(value) => {
+      if @truth is not none { return false }
+      self = Model { truth: value, revealed: @revealed }
+    }
     :answer(player, value) => {
+      truth = @truth else return false
       if @is_closed or value.measure.kind != truth.measure.kind { return false }
       @answers[player] = value
     }
-    :close => return not replace(edit @is_closed, true)
-    :cancel => @truth = none
+    :close => return @truth is not none and not replace(edit @is_closed, true)
+    :cancel => return @truth.take() is not none
     :show => {
-      var scores = Map<Player, Int>()
-      for player, value in @answers { scores[player] = (value.order() - truth.order()).abs() }
-      @revealed.push(scores)
-      @truth = none
+      truth = @truth.take() else return false
+      @revealed.push(Played { truth, answers: @answers })
+    }
+    :strike(number) => {
+      edit round = @revealed.get(number - 1) else return false
+      return not replace(edit round.is_struck, true)
+    }
+    :restore(number) => {
+      edit round = @revealed.get(number - 1) else return false
+      return replace(edit round.is_struck, false)
     }
   }
 
   true
 }
 
+fn Played.score(self, answer: Value) -> Int { (answer.order() - @truth.order()).abs() }
+
 fn Model.tally(self, player: Player) -> Tally {
   var rounds = 0, total = 0
-  for scores in @revealed {
-    if scores.get(player) is some(score) {
+  for round in @revealed.filter(round => not round.is_struck) {
+    if round.answers.get(player) is some(answer) {
       rounds += 1
-      total += score
-    } else if scores.values().max() is some(worst) {
+      total += round.score(answer)
+    } else if round.answers.map((_, answer) => round.score(answer)).max() is some(worst) {
       total += max(worst, 1)
     }
   }
@@ -75,6 +92,8 @@ fn Quiz.take_step(edit self, step: Step) -> Bool {
       :close => @close()
       :cancel => @cancel()
       :show => @reveal_round()
+      :strike(number) => @strike(number)
+      :restore(number) => @restore(number)
     }
   } catch _ {
     return false

@@ -20,6 +20,7 @@ pub const help = """
     close                 stop taking answers
     reveal                close the round, and show and score it
     cancel                throw the round away unseen
+    strike N, restore N   take round N out of the totals, or put it back
   Everyone:
     status, scores        show the question again, or the totals
     results N             show revealed round N again
@@ -68,7 +69,14 @@ pub fn status(quiz: Quiz) -> Text {
   "Round {quiz.round_number()}: {round.question}\nDimension: {round.dimension.describe()}. {progress}"
 }
 
+pub fn strike(round_number: Int) -> Text { "Round {round_number} is struck, and doesn't count." }
+
 pub fn results(round_number: Int, round: PastRound) -> Text {
+  scored = scored_answers(round_number, round)
+  if round.is_struck { "{scored}\n{strike(round_number)}" } else { scored }
+}
+
+fn scored_answers(round_number: Int, round: PastRound) -> Text {
   claim result.starts_with(
     "Round {round_number} revealed: {round.question}\nThe true value is {round.truth.typed}.\n"
   )

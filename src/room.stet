@@ -251,12 +251,19 @@ fn Room.obey_host(edit self, take order: HostCommand) {
   claim if old order is not :reveal_round { Quiz.reveal_round never called }
   claim has_obeyed(@quiz, old @quiz, old order)
 
-  // Everyone is sent the results of the round that was in play, and the new totals.
+  // Everyone is sent the results of the round that was in play, or whatever else has changed, and
+  // the new totals.
   claim if succeeds and old order is :reveal_round {
     @quiz.past.last() is some(round)
-      and @has_just_announced(
-        "\n{reports.results(@quiz.past.size, round)}\n{reports.totals(@quiz.standings)}\n"
-      )
+      and @has_just_announced_with_totals(reports.results(@quiz.past.size, round))
+  }
+
+  claim if succeeds and old order is :strike(struck) {
+    @has_just_announced_with_totals(reports.strike(struck))
+  }
+
+  claim if succeeds and old order is :restore(restored) {
+    @has_just_announced_with_totals("Round {restored} counts again.")
   }
 
   number = @quiz.round_number()
@@ -275,10 +282,21 @@ fn Room.obey_host(edit self, take order: HostCommand) {
     }
     :reveal_round => {
       @quiz.reveal_round()
-      results = reports.results(number, @quiz.past_round(number))
-      @announce("\n{results}\n{reports.totals(@quiz.standings)}")
+      @announce_with_totals(reports.results(number, @quiz.past_round(number)))
+    }
+    :strike(struck) => {
+      @quiz.strike(struck)
+      @announce_with_totals(reports.strike(struck))
+    }
+    :restore(restored) => {
+      @quiz.restore(restored)
+      @announce_with_totals("Round {restored} counts again.")
     }
   }
+}
+
+fn Room.announce_with_totals(edit self, news: Str) {
+  @announce("\n{news}\n{reports.totals(@quiz.standings)}")
 }
 
 fn Room.join(edit self, client: ClientId, name: Str) {

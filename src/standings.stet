@@ -13,6 +13,14 @@ pub type Standings {
 
 pub fn Standings.new() -> Standings { Standings {} }
 
+pub fn Standings.of(rounds: [PastRound]) -> Standings {
+  claim every player: Text { is_sum_of(result.tally(player), player, rounds) }
+
+  var standings = Standings.new()
+  for round in rounds { standings.add_round(round) }
+  standings
+}
+
 pub fn Standings.tally(self, player: Str) -> Tally {
   @tallies.get(player) else Tally { total: @all_charges }
 }
@@ -22,6 +30,8 @@ pub fn Standings.add_round(edit self, round: PastRound) {
   claim every player: Text {
     has_gained(old @tally(player), @tally(player), player, round)
   }
+
+  if round.is_struck { return }
 
   for player, answer in round.answers {
     before = @tally(player)
@@ -45,12 +55,12 @@ fn too_many_rounds() -> never {
 }
 
 spec fn has_gained(before: Tally, after: Tally, player: Str, round: PastRound) -> Bool {
-  after.rounds == before.rounds + (if round.answers.has(player) { 1 } else { 0 })
+  after.rounds == before.rounds + (if round.counts_for(player) { 1 } else { 0 })
     and after.total == before.total + round.cost_to(player)
 }
 
 pub spec fn is_sum_of(tally: Tally, player: Str, rounds: [PastRound]) -> Bool {
-  tally.rounds == rounds.count(round => round.answers.has(player))
+  tally.rounds == rounds.count(round => round.counts_for(player))
     and tally.total == rounds.sum(round => round.cost_to(player))
 }
 

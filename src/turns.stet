@@ -20,14 +20,17 @@ spec fn has_obeyed(now: Quiz, before: Quiz, order: HostCommand) -> Bool {
     (:close, some(round)) if round.is_open => now.has_closed(before) and now.has_same_totals(before)
     (:cancel, some(_)) => now.round is none and now.has_same_totals(before)
     (:reveal_round, some(_)) => now.round is none and now.has_revealed(before)
+    (:strike(number), _) if before.counts(number) => now.has_toggled(before, number)
+    (:restore(number), _) if before.is_struck(number) => now.has_toggled(before, number)
     else => identical(now, before)
   }
 }
 
-// Whether the latest message goes to everyone who's in and nobody else, and has this text.
-spec fn Room.has_just_announced(self, text: [u8]) -> Bool {
+// Whether the latest message goes to everyone who's in and nobody else, and has this news
+// and then the totals.
+spec fn Room.has_just_announced_with_totals(self, news: Str) -> Bool {
   @outbox.items().last() is some(message)
-    and message.text == text
+    and message.text == "\n{news}\n{reports.totals(@quiz.standings)}\n"
     and every client: ClientId { message.to.has(client) == @has_role(client) }
 }
 

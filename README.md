@@ -20,6 +20,7 @@ Everyone connects with a line client, such as `nc 127.0.0.1 9000`, and types:
 | Host | `close` | Stops taking answers |
 | Host | `reveal` | Closes the round if it's open, and shows and scores it |
 | Host | `cancel` | Throws the round away unseen |
+| Host | `correct 2 = 8849 m` | Replaces a revealed round's true value, and scores the round afresh |
 | Host | `strike 2` | Takes a revealed round out of the totals, with its scores and charges |
 | Host | `restore 2` | Brings a struck round back as it was |
 | Host or player | `results 2` | Shows you a revealed round as it now stands |

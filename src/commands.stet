@@ -21,6 +21,7 @@ pub type HostCommand =
   | close
   | cancel
   | reveal_round
+  | correct(round_number: Int, truth: Sealed)
   | strike(round_number: Int)
   | restore(round_number: Int)
 
@@ -41,6 +42,13 @@ spec fn asks(text: Str, question: Str, truth: Sealed) -> Bool {
   text.parts('=') is [before, after] and question == before.trim() and truth.is_reading_of(after)
 }
 
+// Likewise, whether the round's number is what's before it.
+spec fn corrects(text: Str, number: Int, truth: Sealed) -> Bool {
+  text.parts('=') is [before, after]
+    and before.trim().parse_digits(10) == number
+    and truth.is_reading_of(after)
+}
+
 // Whether the line has this command's word, and its value, key or number. It leaves out names and
 // codes.
 spec fn Command.is_typed_in(self, line: Str) -> Bool {
@@ -53,6 +61,7 @@ spec fn Command.is_typed_in(self, line: Str) -> Bool {
     :for_host(:close) => verb == "close"
     :for_host(:cancel) => verb == "cancel"
     :for_host(:reveal_round) => verb == "reveal"
+    :for_host(:correct(number, truth)) => verb == "correct" and corrects(rest, number, truth)
     :for_host(:strike(number)) => verb == "strike" and rest.parse_digits(10) == number
     :for_host(:restore(number)) => verb == "restore" and rest.parse_digits(10) == number
     :host(key) => verb == "host" and key == rest
@@ -84,6 +93,7 @@ pub fn parse(bytes: [u8]) -> Command {
     ("close", []) => :for_host(:close)
     ("cancel", []) => :for_host(:cancel)
     ("reveal", []) => :for_host(:reveal_round)
+    ("correct", _) => :for_host(parse_correction(rest))
     ("strike", _) => :for_host(:strike(parse_round_number(rest, "strike N")))
     ("restore", _) => :for_host(:restore(parse_round_number(rest, "restore N")))
     ("status", []) => :status
@@ -119,6 +129,18 @@ fn parse_question(text: Str) -> HostCommand {
   fail BadLine.usage("ask QUESTION = VALUE, with just one =")
 }
 
+fn parse_correction(text: Str) -> HostCommand {
+  claim if succeeds {
+    result is :correct(number, truth) and corrects(text, number, truth)
+  }
+
+  if text.split('=').list() is [number, truth] {
+    return :correct(parse_round_number(number.trim(), "correct N = VALUE"), Sealed.parse(truth))
+  }
+
+  fail BadLine.usage("correct N = VALUE, with just one =")
+}
+
 fn parse_round_number(text: Str, form: Str) -> Int {
   text.parse_digits(10) else fail BadLine.usage("{form}, where N is a revealed round's number")
 }
@@ -132,6 +154,13 @@ expect parse("ask A whale? = 150 t") is :for_host(:ask("A whale?", truth))
 expect parse(
   each("ask A whale? 150 t", "ask = 150 t", "ask whale = 150 t = 1.5e5 kg")
 ) fails :usage(_)
+
+expect parse(each("correct 2 = 8849 m", "CORRECT 2=8849 m")) is :for_host(:correct(2, truth))
+  and truth.open().typed == "8849 m"
+
+expect parse("correct {each("", "2 8849 m", "= 1 m", "two = 1 m", "2 = 1 m = 1 m")}") fails :usage(
+  _
+)
 
 expect parse("Results  12") is :results(12)
 expect parse("results {each("", "two", "-1", "1.5", "1 2", "9".repeat(20))}") fails :usage(_)

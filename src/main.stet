@@ -19,9 +19,11 @@ import ./standings { Standings }
 // A value is never read without being sealed.
 claim never uses quantities.parse except [Sealed.parse]
 
-// There's one way to a sealed value, and it goes through the host's commands. A claim on
-// `Room.hear` says that it's only taken for a `reveal` from the host.
-claim never uses seals.opened except [Round.unseal]
+// There are two ways to a sealed value, and both go through the host's commands. Claims on
+// `Room.hear` say that they're only taken for a `reveal` or a `correct` from the host.
+claim never uses seals.opened except [Round.unseal, PastRound.correct]
+claim never uses PastRound.correct except [Quiz.correct]
+claim never uses Quiz.correct except [Room.obey_host]
 claim never uses Round.unseal except [Quiz.reveal_round]
 claim never uses Quiz.reveal_round except [Room.obey_host]
 claim never uses Room.obey_host except [Room.run]

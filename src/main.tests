@@ -32,7 +32,16 @@ fn with_whale_question(scenario: fn()) {
 fn revealed_answers() -> List<Text> {
   (_, after_heading) = send("host", "reveal\n").cut_text("Typed\n")
   (rows, _) = (after_heading else "").cut_text("A miss costs")
-  rows.lines().map(row => row.words().list().join(" "))
+  squeezed(rows)
+}
+
+// Returns each line with just one space between its words.
+fn squeezed(text: Str) -> List<Text> { text.lines().map(line => line.words().list().join(" ")) }
+
+// Returns the rows of the totals that a reply ends with.
+fn table_in(reply: Str) -> List<Text> {
+  (_, drawn) = reply.cut_text("Totals (lowest first):\n")
+  squeezed(drawn else panic("no totals"))[1..]
 }
 
 test "two rounds, as a player sees them" with scenarios {
@@ -101,7 +110,8 @@ test "only the host runs a round, and only players answer" with scenarios {
   with_whale_question(() => {
     _ = receive("visitor")
     for line in [
-      "ask Why? = 1 m\n", "close\n", "cancel\n", "reveal\n", "strike 1\n", "restore 1\n",
+      "ask Why? = 1 m\n", "close\n", "cancel\n", "reveal\n", "correct 1 = 1 t\n", "strike 1\n",
+      "restore 1\n",
     ] {
       for connection in ["ann", "visitor"] {
         expect send(connection, line) == "Refused: only the host can do that.\n"
@@ -167,6 +177,32 @@ test "a struck round leaves the totals but keeps its number, until it's restored
     _ = send("host", "restore 1\n")
     expect receive("bo") == "\nRound 1 counts again.\n{totals}"
     expect send("bo", "results 1\n") == results
+  })
+}
+
+test "a correction converts and scores afresh, and may be corrected again" with scenarios {
+  with_server(() => {
+    _ = (send("host", "host open sesame\n"), send("ann", "join Ann\n"), send("bo", "join Bo\n"))
+    _ = (send("host", "ask One? = 1 m\n"), send("ann", "10 m\n"))
+    _ = send("host", "reveal\nask Two? = 1 m\n")
+    _ = (send("ann", "100 cm\n"), send("bo", "100 cm\n"))
+    expect table_in(send("host", "reveal\n")) == ["1 Ann 2 1.000", "1 Bo 1 1.000"]
+    expect table_in(send("host", "correct 1 = 10 m\n")) == ["1 Ann 2 0.000", "2 Bo 1 1.000"]
+
+    _ = (receive("bo"), send("host", "correct 1 = 1 cm\n"))
+    expect receive("bo") == """
+
+      Round 1 corrected: One?
+      The true value is 1 cm.
+        Player  Converted  Score  Typed
+        Ann       1000 cm  3.000  10 m
+      A miss costs 3.000.
+      Totals (lowest first):
+        #  Player  Rounds  Total
+        1  Ann          2  3.000
+        1  Bo           1  3.000
+
+      """
   })
 }
 

@@ -1,12 +1,15 @@
 // A round that has been revealed. It's kept for the evening, and its values are no longer secret.
+import ./dimensions { Dimension }
 import ./quantities { Quantity }
 import ./scores { Score }
+import ./seals { Sealed }
 
 pub type PastRound {
   pub readonly question: Text,
   pub readonly truth: Quantity,
   pub readonly answers: Map<Text, Quantity>,  // By the player's name.
   pub readonly charge: Score,                 // What it costs to have no answer.
+  pub readonly is_corrected: Bool = false,
   pub readonly is_struck: Bool = false,
 }
   // Every answer can be converted to the true value's units.
@@ -20,7 +23,10 @@ pub spec fn PastRound.has_same_answers(self, other: PastRound) -> Bool {
 }
 
 pub spec fn PastRound.has_same_results(self, other: PastRound) -> Bool {
-  @has_same_answers(other) and identical(@truth, other.truth) and @charge == other.charge
+  @has_same_answers(other)
+    and identical(@truth, other.truth)
+    and @charge == other.charge
+    and @is_corrected == other.is_corrected
 }
 
 // Whether this is one of the rounds that the table credits to a player.
@@ -75,15 +81,48 @@ fn charge_for(answers: Map<Text, Quantity>, truth: Quantity) -> Score {
   worst
 }
 
-pub type BadAmendment = struck | not_struck
+pub type BadAmendment = struck | not_struck | wrong_dimension(given: Dimension, wanted: Dimension)
 
 pub BadAmendment is Shown {
   fn text(self) -> Text {
     match self {
       :struck => "that round is struck; to bring it back, type: restore N"
       :not_struck => "that round isn't struck"
+      :wrong_dimension(given, wanted) =>
+        "the new value's dimension is {given.describe()}, but the question's is {wanted.describe()}"
     }
   }
+}
+
+pub spec fn PastRound.accepts(self, truth: Quantity) -> Bool {
+  not @is_struck and truth.dimension() == @truth.dimension()
+}
+
+// Whether this is `before` with a new true value, and still counts.
+pub spec fn PastRound.is_correction_of(self, before: PastRound, truth: Quantity) -> Bool {
+  @has_same_answers(before) and identical(@truth, truth) and @is_corrected and not @is_struck
+}
+
+pub fn PastRound.correct(edit self, truth: Sealed) {
+  claim succeeds == (old self).accepts(truth.open())
+  claim if succeeds { @is_correction_of(old self, truth.open()) } else { identical(self, old self) }
+
+  // A value that's refused may have been meant for the round in play, so it stays sealed.
+  claim if fails { Sealed.open never called }
+
+  // A refusal for the wrong dimension has both dimensions, the right way round.
+  claim if fails :wrong_dimension(given, wanted) {
+    given == truth.open().dimension() and wanted == @truth.dimension()
+  }
+
+  if @is_struck { fail BadAmendment.struck }
+  if truth.dimension != @truth.dimension() {
+    fail BadAmendment.wrong_dimension(truth.dimension, @truth.dimension())
+  }
+
+  @truth = truth.open()
+  @charge = charge_for(@answers, @truth)
+  @is_corrected = true
 }
 
 pub fn PastRound.strike(edit self) {

@@ -17,7 +17,7 @@ pub type Quiz {
     @past.size >= old @past.size and every at, was in old @past { @past[at].has_same_answers(was) }
   }
   // Only these change the totals, or a revealed round.
-  claim every method except [reveal_round, strike, restore] { @has_same_totals(old self) }
+  claim every method except [reveal_round, correct, strike, restore] { @has_same_totals(old self) }
 
 pub spec fn Quiz.has_same_totals(self, other: Quiz) -> Bool {
   identical(@standings, other.standings) and identical(@past, other.past)
@@ -111,6 +111,7 @@ pub spec fn Quiz.has_revealed(self, before: Quiz) -> Bool {
   before.round is some(round)
     and @past.last() is some(latest)
     and round.is_kept_as(latest)
+    and not latest.is_corrected
     and not latest.is_struck
     and identical(@past, before.past + [latest])
 }
@@ -147,6 +148,27 @@ spec fn Quiz.has_amended_only(self, before: Quiz, number: Int) -> Bool {
     and identical(@round, before.round)
     and @past.size == before.past.size
     and every at, was in before.past { at == number - 1 or identical(@past[at], was) }
+}
+
+pub spec fn Quiz.can_correct(self, number: Int, truth: Quantity) -> Bool {
+  @has_past_round(number) and @past[number - 1].accepts(truth)
+}
+
+pub spec fn Quiz.has_corrected(self, before: Quiz, number: Int, truth: Quantity) -> Bool {
+  @has_amended_only(before, number)
+    and @past[number - 1].is_correction_of(before.past[number - 1], truth)
+}
+
+pub fn Quiz.correct(edit self, number: Int, truth: Sealed) {
+  claim succeeds == (old self).can_correct(number, truth.open())
+  claim if succeeds {
+    @has_corrected(old self, number, truth.open())
+  } else {
+    identical(self, old self)
+  }
+
+  @past[@position_of(number)].correct(truth)
+  @standings = Standings.of(@past)
 }
 
 pub spec fn Quiz.counts(self, number: Int) -> Bool {

@@ -25,6 +25,7 @@ type Step =
   | close
   | cancel
   | show
+  | correct(Number, Value)
   | strike(Number)
   | restore(Number)
 
@@ -54,6 +55,11 @@ fn Model.take_step(edit self, step: Step) -> Bool {
     :show => {
       truth = @truth.take() else return false
       @revealed.push(Played { truth, answers: @answers })
+    }
+    :correct(number, value) => {
+      edit round = @revealed.get(number - 1) else return false
+      if round.is_struck or value.measure.kind != round.truth.measure.kind { return false }
+      round.truth = value
     }
     :strike(number) => {
       edit round = @revealed.get(number - 1) else return false
@@ -92,6 +98,7 @@ fn Quiz.take_step(edit self, step: Step) -> Bool {
       :close => @close()
       :cancel => @cancel()
       :show => @reveal_round()
+      :correct(number, value) => @correct(number, value.quantity())
       :strike(number) => @strike(number)
       :restore(number) => @restore(number)
     }

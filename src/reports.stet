@@ -20,6 +20,7 @@ pub const help = """
     close                 stop taking answers
     reveal                close the round, and show and score it
     cancel                throw the round away unseen
+    correct N = VALUE     replace the true value of revealed round N
     strike N, restore N   take round N out of the totals, or put it back
   Everyone:
     status, scores        show the question again, or the totals
@@ -76,9 +77,13 @@ pub fn results(round_number: Int, round: PastRound) -> Text {
   if round.is_struck { "{scored}\n{strike(round_number)}" } else { scored }
 }
 
+fn title(round_number: Int, round: PastRound) -> Text {
+  "Round {round_number} {if round.is_corrected { "corrected" } else { "revealed" }}"
+}
+
 fn scored_answers(round_number: Int, round: PastRound) -> Text {
   claim result.starts_with(
-    "Round {round_number} revealed: {round.question}\nThe true value is {round.truth.typed}.\n"
+    "{title(round_number, round)}: {round.question}\nThe true value is {round.truth.typed}.\n"
   )
 
   // Each answer has a row below the headings, with all of its cells in the right columns, and
@@ -92,8 +97,7 @@ fn scored_answers(round_number: Int, round: PastRound) -> Text {
       }
   }
 
-  heading =
-    "Round {round_number} revealed: {round.question}\nThe true value is {round.truth.typed}."
+  heading = "{title(round_number, round)}: {round.question}\nThe true value is {round.truth.typed}."
   if round.answers.is_empty() { return "{heading}\nNobody answered." }
 
   var rows: List<List<Text>> = [["Player", "Converted", "Score", "Typed"]]

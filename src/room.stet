@@ -7,6 +7,7 @@ import sha256
 import unicode
 import server/auth_throttle
 import ./commands { Command, HostCommand }
+import ./past_rounds { PastRound }
 import ./quiz { Quiz }
 import ./reports
 import ./rounds { Round }
@@ -148,10 +149,19 @@ pub fn Room.hear(edit self, client: ClientId, line: [u8]) {
       or (commands.parse(line) returns command and (old self).is_replaced_by(dismissed, command))
   }
 
-  // A seal is only opened for a line from the host that says `reveal`.
+  // A round's seals are only opened for a line from the host that says `reveal`.
   claim before Round.unseal(_) {
     (old @roles).get(client) is some(:host)
       and commands.parse(line) returns :for_host(:reveal_round)
+  }
+
+  // The only other seal that's opened is on the value in the host's own `correct`, once that's
+  // found to be for a revealed round.
+  claim before PastRound.correct(_, truth) {
+    (old @roles).get(client) is some(:host)
+      and commands.parse(line) returns :for_host(:correct(number, typed))
+      and (old @quiz).has_past_round(number)
+      and identical(truth, typed)
   }
 
   // What `obey_host` announces for a reveal is still waiting to be sent.
@@ -258,6 +268,10 @@ fn Room.obey_host(edit self, take order: HostCommand) {
       and @has_just_announced_with_totals(reports.results(@quiz.past.size, round))
   }
 
+  claim if succeeds and old order is :correct(corrected, _) {
+    @has_just_announced_with_totals(reports.results(corrected, @quiz.past[corrected - 1]))
+  }
+
   claim if succeeds and old order is :strike(struck) {
     @has_just_announced_with_totals(reports.strike(struck))
   }
@@ -283,6 +297,10 @@ fn Room.obey_host(edit self, take order: HostCommand) {
     :reveal_round => {
       @quiz.reveal_round()
       @announce_with_totals(reports.results(number, @quiz.past_round(number)))
+    }
+    :correct(corrected, truth) => {
+      @quiz.correct(corrected, truth)
+      @announce_with_totals(reports.results(corrected, @quiz.past_round(corrected)))
     }
     :strike(struck) => {
       @quiz.strike(struck)

@@ -173,7 +173,16 @@ test "a code is sent once, to its owner alone, and a visitor overhears nothing" 
 // A value that's refused is never sealed, and it may be only a slip away from the real one.
 test "no refusal repeats a value's figures" (tail: Text) {
   var room = full_room()
-  (sender, start) = each((0, "ask Whale? = "), (1, ""), (1, "answer "), (3, ""), (3, "ask Why? = "))
+  (sender, start) = each(
+    (0, "ask Whale? = "),
+    (0, "correct 1 = "),
+    (0, "correct "),
+    (1, ""),
+    (1, "answer "),
+    (3, ""),
+    (3, "ask Why? = "),
+  )
+
   middle = each("", " ", " t", " t/", " m^", "e", ",", " = ", " °C ")
   room.hear(ClientId(sender), "{start}{each("", "-", "t ")}86753{middle}{tail}")
   for message in room.take_messages().filter(message => message.text.starts_with("Refused")) {

@@ -1,5 +1,5 @@
-// One question and its answers. They and the true value stay sealed, and the only
-// code that may open a seal is `Round.unseal`, which uses the round up.
+// One question and its answers. They and the true value stay sealed, and the only code that may
+// open those seals is `Round.unseal`, which uses the round up.
 import ./dimensions { Dimension }
 import ./past_rounds { PastRound }
 import ./quantities { Quantity }

@@ -20,6 +20,8 @@ spec fn has_obeyed(now: Quiz, before: Quiz, order: HostCommand) -> Bool {
     (:close, some(round)) if round.is_open => now.has_closed(before) and now.has_same_totals(before)
     (:cancel, some(_)) => now.round is none and now.has_same_totals(before)
     (:reveal_round, some(_)) => now.round is none and now.has_revealed(before)
+    (:correct(number, truth), _) if before.can_correct(number, truth.open()) =>
+      now.has_corrected(before, number, truth.open())
     (:strike(number), _) if before.counts(number) => now.has_toggled(before, number)
     (:restore(number), _) if before.is_struck(number) => now.has_toggled(before, number)
     else => identical(now, before)

@@ -24,6 +24,7 @@ Everyone connects with a line client, such as `nc 127.0.0.1 9000`, and types:
 | Host | `strike 2` | Takes a revealed round out of the totals, with its scores and charges |
 | Host | `restore 2` | Brings a struck round back as it was |
 | Host or player | `results 2` | Shows you a revealed round as it now stands |
+| Host or player | `card Bo` | Shows you what each round added to a total. A player's bare `card` shows their own |
 | Anyone | `status`, `scores`, `units`, `help`, `quit` | Shows the question, the totals, the units or the commands, or leaves |
 
 Values look like `0.3 km`, `93 million miles`, `9.8 m/s^2`, `4 kJ/(kg K)`, `8000 square miles` or `-40 °F`. If Bo also joins and answers `250000 lbs`, the reveal is:

@@ -12,6 +12,7 @@ pub type Command =
   | status
   | scores
   | results(round_number: Int)
+  | card(name: Text?)  // With no name, it's the sender's own.
   | help
   | units
   | quit
@@ -65,6 +66,7 @@ spec fn Command.is_typed_in(self, line: Str) -> Bool {
     :for_host(:strike(number)) => verb == "strike" and rest.parse_digits(10) == number
     :for_host(:restore(number)) => verb == "restore" and rest.parse_digits(10) == number
     :host(key) => verb == "host" and key == rest
+    :card(_) => verb == "card"
     :join(_) => verb == "join"
     :rejoin(_, _) => verb == "rejoin"
     :results(number) => verb == "results" and rest.parse_digits(10) == number
@@ -99,6 +101,9 @@ pub fn parse(bytes: [u8]) -> Command {
     ("status", []) => :status
     ("scores", []) => :scores
     ("results", _) => :results(parse_round_number(rest, "results N"))
+    ("card", []) => :card(none)
+    ("card", [name]) => :card(name)
+    ("card", _) => fail BadLine.usage("card NAME")
     ("help", _) => :help
     ("units", _) => :units
     ("quit", []) => :quit
@@ -164,6 +169,6 @@ expect parse("correct {each("", "2 8849 m", "= 1 m", "two = 1 m", "2 = 1 m = 1 m
 
 expect parse("Results  12") is :results(12)
 expect parse("results {each("", "two", "-1", "1.5", "1 2", "9".repeat(20))}") fails :usage(_)
-expect parse("join") fails :usage(_)
+expect parse(each("join", "card Ann Bo")) fails :usage(_)
 expect parse("join \u{1b}[2J") fails :unprintable
 expect parse([0xff]) fails :unprintable

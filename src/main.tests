@@ -206,6 +206,34 @@ test "a correction converts and scores afresh, and may be corrected again" with 
   })
 }
 
+test "a card shows how a total adds up, for a name that's in the table" with scenarios {
+  with_whale_question(() => {
+    _ = (send("ann", "15 t\n"), send("host", "reveal\nask A day? = 24 h\n"))
+    _ = (send("ann", "2400 h\n"), send("host", "reveal\nask A mile? = 1 mi\n"))
+    _ = (send("zoe", "join Zoë\n2 mi\n"), send("host", "reveal\nstrike 1\nask Next? = 1 m\n"))
+    _ = (send("zoe", "1 km\n"), receive("host"), receive("ann"), receive("bo"))
+    card = """
+      Card for Zoë:
+        Round         Score
+            1        struck
+            2  missed 2.000
+            3         0.301
+        Total         2.301
+
+      """
+
+    expect send("zoe", "card\n") == card
+    expect send(each("host", "bo"), "card ZOË\n") == card
+    expect send("bo", "card\ncard Bo\ncard Zed\n")
+      == "Refused: that name isn't in the table.\n".repeat(3)
+    expect send("host", "card\n").starts_with("Refused: the host has no card")
+    expect receive("ann") == ""
+
+    _ = send("host", "strike 3\n")
+    expect send("zoe", "card\n").ends_with("Refused: that name isn't in the table.\n")
+  })
+}
+
 test "someone who joins late is told the question" with scenarios {
   with_whale_question(() => {
     _ = send("ann", "100 t\n")
@@ -371,7 +399,16 @@ test "a line may come in pieces, and one that's too long is skipped" with scenar
 
 test "anyone may ask for help, and for the units" with scenarios {
   with_server(() => {
-    expect send("visitor", "help\n").contains("ask QUESTION = VALUE")
+    help = send("visitor", "help\n")
+    forms = [
+      "ask QUESTION = VALUE",
+      "correct N = VALUE",
+      "strike N",
+      "restore N",
+      "results N",
+      "card NAME",
+    ]
+    expect forms.all(form => help.contains(form))
     guide = send("visitor", "units\n")
     expect guide.contains("mass (kg): g* (gram), t+ (tonne), lb (pound),")
     expect guide.lines().all(line => line.char_count() <= 80)

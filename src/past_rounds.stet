@@ -141,6 +141,21 @@ pub fn PastRound.restore(edit self) {
   @is_struck = false
 }
 
+pub type Outcome = scored(Score) | missed(charge: Score) | struck
+
+pub fn PastRound.outcome(self, player: Str) -> Outcome {
+  // A card shows just what went into the total.
+  claim match result {
+    :scored(score) => @counts_for(player) and score == @cost_to(player)
+    :missed(charge) => not @is_struck and not @answers.has(player) and charge == @cost_to(player)
+    :struck => @is_struck
+  }
+
+  if @is_struck { return :struck }
+  answer = @answers.get(player) else return :missed(@charge)
+  :scored(scores.score(answer.log_size, @truth.log_size))
+}
+
 // `converted` is the answer in the true value's units.
 pub data Marked { player: Text, typed: Text, converted: Text, score: Score }
 

@@ -1,7 +1,7 @@
 // The longer texts that the room sends. None ends with a line break.
 import unicode
 import ./catalog
-import ./past_rounds { PastRound }
+import ./past_rounds { Outcome, PastRound }
 import ./quiz { Quiz }
 import ./scores
 import ./standings { Standings }
@@ -25,6 +25,7 @@ pub const help = """
   Everyone:
     status, scores        show the question again, or the totals
     results N             show revealed round N again
+    card NAME             show how a total adds up (for your own, just: card)
     units, help, quit
   """
 
@@ -131,6 +132,31 @@ pub fn totals(standings: Standings) -> Text {
 
   heading = "Totals (lowest first):"
   "{heading}\n{indented_table(rows, [:right, :left, :right, :right])}"
+}
+
+pub fn card(quiz: Quiz, player: Str) -> Text {
+  // Each revealed round has a row below the headings, in order, and the player's total comes last.
+  claim any indented_table(rows, _) returned drawn {
+    result.ends_with(drawn)
+      and rows.size == quiz.past.size + 2
+      and rows[rows.size - 1] == ["Total", scores.format(quiz.standings.tally(player).total)]
+      and every at, round in quiz.past {
+        rows[at + 1] == ["{at + 1}", describe(round.outcome(player))]
+      }
+  }
+
+  var rows: List<List<Text>> = [["Round", "Score"]]
+  for at, round in quiz.past { rows.push(["{at + 1}", describe(round.outcome(player))]) }
+  rows.push(["Total", scores.format(quiz.standings.tally(player).total)])
+  "Card for {player}:\n{indented_table(rows, [:right, :right])}"
+}
+
+fn describe(outcome: Outcome) -> Text {
+  match outcome {
+    :scored(score) => scores.format(score)
+    :missed(charge) => "missed {scores.format(charge)}"
+    :struck => "struck"
+  }
 }
 
 fn indented_table(rows: [List<Text>], alignments: [unicode.Align]) -> Text {

@@ -68,6 +68,8 @@ type Refusal =
   | full
   | not_host
   | host_answering
+  | host_card
+  | not_in_table
 
 Refusal is Shown {
   fn text(self) -> Text {
@@ -80,6 +82,8 @@ Refusal is Shown {
       :full => "the evening already has {max_players} players"
       :not_host => "only the host can do that"
       :host_answering => "the host knows the true value, and so can't answer"
+      :host_card => "the host has no card; for a player's, type: card NAME"
+      :not_in_table => "that name isn't in the table"
     }
   }
 }
@@ -223,10 +227,11 @@ fn Room.run(edit self, client: ClientId, take command: Command) {
       if not @is_host(client) { fail Refusal.not_host }
       @obey_host(order)
     }
-    :status | :scores | :results(_) if not @is_in(client) => fail Refusal.not_in
+    :status | :scores | :results(_) | :card(_) if not @is_in(client) => fail Refusal.not_in
     :status => @tell(client, reports.status(@quiz))
     :scores => @tell(client, reports.totals(@quiz.standings))
     :results(number) => @tell(client, reports.results(number, @quiz.past_round(number)))
+    :card(name) => @tell(client, reports.card(@quiz, @card_holder(client, name)))
     :help => @tell(client, reports.help)
     :units => @tell(client, reports.unit_guide)
     :quit => @dismiss(client, "Goodbye.")
@@ -236,6 +241,21 @@ fn Room.run(edit self, client: ClientId, take command: Command) {
 pub fn Room.is_in(self, client: ClientId) -> Bool { @roles.get(client) is some(:player(_) | :host) }
 
 fn Room.is_host(self, client: ClientId) -> Bool { @roles.get(client) is some(:host) }
+
+// Returns the player whose card is asked for, spelled as they joined.
+fn Room.card_holder(self, client: ClientId, name: Text?) -> Text {
+  claim if succeeds { @quiz.standings.has_row_for(result) }
+
+  player = if name is some(typed) {
+    @seats.get(unicode.name_key(typed))?.name else fail Refusal.not_in_table
+  } else {
+    some(:player(own)) = @roles.get(client) else fail Refusal.host_card
+    own
+  }
+
+  if not @quiz.standings.has_row_for(player) { fail Refusal.not_in_table }
+  player
+}
 
 fn Room.answer(edit self, client: ClientId, take guess: Sealed) {
   // An answer only goes in under the name of the player who sent it.

@@ -25,6 +25,12 @@ pub fn Standings.tally(self, player: Str) -> Tally {
   @tallies.get(player) else Tally { total: @all_charges }
 }
 
+pub fn Standings.has_row_for(self, player: Str) -> Bool {
+  claim result == (@tally(player).rounds >= 1)
+
+  @tallies.has(player)
+}
+
 pub fn Standings.add_round(edit self, round: PastRound) {
   // Each player gains their own score or else the charge, even one who has yet to join.
   claim every player: Text {

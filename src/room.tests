@@ -74,6 +74,99 @@ test "until the reveal, everyone is sent the same whatever the values are" (
   expect one.take_messages() == other.take_messages()
 }
 
+type RoundNumber = Int where 0 <= it <= 3
+
+type Review =
+  | correct(RoundNumber, Value)
+  | strike(RoundNumber)
+  | restore(RoundNumber)
+  | results(RoundNumber)
+  | card
+
+fn Value.as_mass(self) -> Text { "{@figures}e{@exponent} {@measure.mass}" }
+
+fn Review.typed(self) -> Text {
+  match self {
+    :correct(number, value) => "correct {number} = {value.as_mass()}"
+    :strike(number) => "strike {number}"
+    :restore(number) => "restore {number}"
+    :results(number) => "results {number}"
+    :card => "card Ann"
+  }
+}
+
+test "going back over a round shows nothing of the one in play, and leaves it alone" (
+  truth: Secret,
+  answer: Secret,
+  reviews: List<(Sender, Review)>,
+) {
+  var rooms = [full_room(), full_room()]
+  for world, edit room in rooms {
+    room.play(Played { truth: "150 t", answers: ["15 t", none] }, "reveal")
+    room.take_step(host, :ask(truth), world)
+    room.take_step(ClientId(1), :answer(Secret { ..answer, kind: truth.kind }), world)
+    for (sender, review) in reviews { room.hear(ClientId(sender), review.typed()) }
+
+    // This is refused, so its value has to stay secret too.
+    room.hear(host, "correct 2 = {truth.typed(world)}")
+  }
+
+  expect rooms[0].take_messages() == rooms[1].take_messages()
+  rooms[0].hear(host, "reveal")
+  round = rooms[0].quiz.past_round(2)
+  expect round.truth.typed == truth.typed(0)
+  expect round.marks().map(marked => marked.typed)
+    == [Secret { ..answer, kind: truth.kind }.typed(0)]
+}
+
+// `answers` are Ann's and Bo's.
+data Played { truth: Text, answers: [Text?; 2], is_struck: Bool = false }
+
+fn Room.play(edit self, round: Played, ending: Str) {
+  @hear(host, "ask How much? = {round.truth}")
+  for at, answer in round.answers { @hear(ClientId(at + 1), answer else "") }
+  @hear(host, ending)
+}
+
+fn Room.reply_to(edit self, line: Str) -> Text {
+  @hear(host, line)
+  @take_messages().last()?.text else panic("there's a reply")
+}
+
+test "the totals are as if corrected values had been typed first, and struck rounds canceled" (
+  evening: List<(Value, [Value?; 2], List<Review>)>,
+) {
+  var room = full_room(), rounds = List<Played>()
+  for (truth, answers, reviews) in evening {
+    played = Played {
+      truth: truth.as_mass(),
+      answers: [answers[0]?.as_mass(), answers[1]?.as_mass()],
+    }
+
+    room.play(played, "reveal")
+    rounds.push(played)
+    for review in reviews {
+      room.hear(host, review.typed())
+      match review {
+        :correct(number, value) => if edit rounds.get(number - 1) is some(round) {
+          if not round.is_struck { round.truth = value.as_mass() }
+        }
+        :strike(number) | :restore(number) => if edit rounds.get(number - 1) is some(round) {
+          round.is_struck = review is :strike(_)
+        }
+        :results(_) | :card => {}
+      }
+    }
+
+    var replay = full_room()
+    for round in rounds {
+      replay.play(round, if round.is_struck { "cancel" } else { "reveal" })
+    }
+
+    expect room.reply_to("scores") == replay.reply_to("scores")
+  }
+}
+
 test "a refused question doesn't repeat its value" {
   var room = full_room()
   room.hear(
@@ -90,7 +183,8 @@ test "whatever a player types, the round stays in play and others' terminals are
 ) {
   var room = full_room()
   room.hear(host, "ask Whale? = 150 t")
-  start = each("", "1", "1 kg", "answer ", "join ", "rejoin Bo ", "ask ", "reveal")
+  start =
+    each("", "1", "1 kg", "answer ", "join ", "rejoin Bo ", "ask ", "reveal", "results ", "card ")
   room.hear(ClientId(each(1, 3)), concat([start, tail]))
   expect room.quiz.round?.is_open == true
 
@@ -129,6 +223,7 @@ type Visit =
   | rejoin(name: Name, with_code_of: Name)
   | sign_in
   | play_round
+  | review(Review)
   | say(Word)
 
 // The claims say that it takes a code to get a seat back, but not who gets to see one.
@@ -155,6 +250,7 @@ test "a code is sent once, to its owner alone, and a visitor overhears nothing" 
       :rejoin(name, owner) => room.hear(client, "rejoin {name.name} {codes.get(owner) else "0"}")
       :sign_in => room.hear(client, "host key")
       :play_round => for line in ["ask Whale? = 150 t", "1 t", "reveal"] { room.hear(client, line) }
+      :review(review) => room.hear(client, review.typed())
       :say(word) => room.hear(client, word.name)
     }
 

@@ -5,12 +5,14 @@ import os
 import select
 import socket
 import subprocess
+import time
 
 PORT = int(os.environ["PORT"])
 KEY = os.urandom(16).hex()
 MAX_PLAYERS = 200
 MAX_LINE = 1024
 MAX_CONNECTIONS = 500
+LONG_EVENING = 100  # rounds
 
 
 class Client:
@@ -33,6 +35,12 @@ class Client:
             assert line, f"closed while waiting for {start!r}, after {lines[-3:]}"
             lines.append(line.rstrip("\n"))
         return lines
+
+    def read_table(self):
+        """Returns the rounds and the total of each player, who all have to be in the table."""
+        self.read_until("Totals")
+        rows = [self.input.readline().split() for _ in range(1 + MAX_PLAYERS)][1:]
+        return {name: (int(rounds), float(total)) for _, name, rounds, total in rows}
 
 
 def padded(start):
@@ -122,25 +130,103 @@ def survive_abuse(host, players):
     assert player.read_until("  002")[0].split()[1:4] == ["8849", "m", "0.000"]
 
 
-def play():
+def sign_in():
     host = Client()
     host.send(f"host {KEY}")
     host.read_until("You're the host")
+    return host
+
+
+def play_at_the_limits():
+    host = sign_in()
     names, players = seat_players()
     play_largest_round(host, names, players)
     survive_a_crowd(host, players)
     survive_abuse(host, players)
 
 
-server = subprocess.Popen(
-    [os.environ["PROGRAM"], "--listen", f"127.0.0.1:{PORT}"],
-    env={**os.environ, "HOST_KEY": KEY},
-    stdout=subprocess.PIPE,
-)
-try:
-    assert server.stdout.readline().startswith(b"listening on")
-    play()
-    server.terminate()
-    assert server.wait(10) == 0
-finally:
-    server.kill()
+def expected_table(names, rounds):
+    """Each round is its true value and its answers by name, in metres."""
+    table = {name: [0, 0] for name in names}
+    for truth, answers in rounds:
+        scores = {name: abs(math.log10(answer / truth)) for name, answer in answers.items()}
+        charge = max(1, *scores.values())
+        for name, row in table.items():
+            row[0] += name in scores
+            row[1] += scores.get(name, charge)
+    return table
+
+
+def play_round(host, names, players, number):
+    """One player misses each round after the first. The last round has the longest lines."""
+    fill = padded if number == LONG_EVENING else str
+    answers = {name: 1 + at * number for at, name in enumerate(names)}
+    if number > 1:
+        del answers[names[number]]
+    host.send(fill(f"ask How far? = {number} m"))
+    host.read_until("Dimension")
+    for name, player in zip(names, players):
+        if name in answers:
+            player.send(fill(f"{answers[name]} m"))
+    for _ in answers:
+        assert host.input.readline().endswith(" has answered.\n")
+
+    host.send("reveal")
+    for client in [host, *players]:
+        client.read_table()
+    return number, answers
+
+
+def play_a_long_evening():
+    host = sign_in()
+    names, players = seat_players()
+    rounds = [play_round(host, names, players, number + 1) for number in range(LONG_EVENING)]
+
+    def timed(line, read):
+        start = time.monotonic()
+        host.send(line)
+        reply = read()
+        seconds = time.monotonic() - start
+        print(f"{line[:20]}: {seconds * 1000:.0f} ms")
+        assert seconds < 2
+        return reply
+
+    def amend(line, counted):
+        table = timed(line, host.read_table)
+        assert all(player.read_table() == table for player in players)
+        for name, (count, total) in expected_table(names, counted).items():
+            assert table[name][0] == count and abs(table[name][1] - total) < 0.0006
+        return table
+
+    rounds[-1] = (7000, rounds[-1][1])
+    amend(padded(f"correct {LONG_EVENING} = 7 km"), rounds)
+    rounds[0] = (5000, rounds[0][1])
+    amend("correct 1 = 5 km", rounds)
+    amend("strike 50", rounds[:49] + rounds[50:])
+    table = amend("restore 50", rounds)
+
+    results = timed(f"results {LONG_EVENING}", lambda: host.read_until("A miss costs"))
+    assert len(results) == 4 + len(rounds[-1][1])
+    card = timed(f"card {names[7]}", lambda: host.read_until("  Total"))
+    assert [line.split()[0] for line in card[2:-1]] == [str(at + 1) for at in range(LONG_EVENING)]
+    assert [line.split()[0] for line in card if "missed" in line] == ["7"]
+    assert float(card[-1].split()[1]) == table[names[7]][1]
+
+
+def with_server(play):
+    server = subprocess.Popen(
+        [os.environ["PROGRAM"], "--listen", f"127.0.0.1:{PORT}"],
+        env={**os.environ, "HOST_KEY": KEY},
+        stdout=subprocess.PIPE,
+    )
+    try:
+        assert server.stdout.readline().startswith(b"listening on")
+        play()
+        server.terminate()
+        assert server.wait(10) == 0
+    finally:
+        server.kill()
+
+
+with_server(play_at_the_limits)
+with_server(play_a_long_evening)

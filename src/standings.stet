@@ -39,7 +39,17 @@ pub fn Standings.add_round(edit self, round: PastRound) {
 
   if round.is_struck { return }
 
+  spec start = self
   for player, answer in round.answers {
+    invariant @all_charges == start.all_charges
+    invariant every name: Text {
+      if round.answers.has(name) and not _rest.has(name) {
+        has_gained(start.tally(name), @tally(name), name, round)
+      } else {
+        @tally(name) == start.tally(name)
+      }
+    }
+
     before = @tally(player)
     @tallies[player] = Tally {
       rounds: Size.of(before.rounds + 1) else too_many_rounds(),
@@ -47,7 +57,19 @@ pub fn Standings.add_round(edit self, round: PastRound) {
     }
   }
 
+  spec scored = self
   for player, edit tally in @tallies {
+    invariant every name: Text {
+      @tallies.get(name)?.rounds == scored.tallies.get(name)?.rounds
+        and @tally(name).total
+          == scored.tally(name).total
+            + if @tallies.has(name) and not _rest.has(name) and not round.answers.has(name) {
+              round.charge
+            } else {
+              0
+            }
+    }
+
     if not round.answers.has(player) { tally.total = add(tally.total, round.charge) }
   }
 

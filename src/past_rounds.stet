@@ -47,6 +47,13 @@ pub proof fn missing_never_pays(round: PastRound, absent: Text, other: Text) {
   claim round.cost_to(absent) >= round.cost_to(other)
 }
 
+// It makes no difference whether a true value came with the question or with a correction.
+pub proof fn corrections_leave_no_trace(one: PastRound, other: PastRound, player: Text) {
+  require one.has_same_answers(other) and identical(one.truth, other.truth)
+  require one.is_struck == other.is_struck
+  claim one.cost_to(player) == other.cost_to(player)
+}
+
 pub fn PastRound.new(
   take question: Text,
   take truth: Quantity,

@@ -74,6 +74,13 @@ pub fn status(quiz: Quiz) -> Text {
 pub fn strike(round_number: Int) -> Text { "Round {round_number} is struck, and doesn't count." }
 
 pub fn results(round_number: Int, round: PastRound) -> Text {
+  claim result.starts_with(scored_answers(round_number, round))
+  claim if round.is_struck {
+    result.ends_with(strike(round_number))
+  } else {
+    result == scored_answers(round_number, round)
+  }
+
   scored = scored_answers(round_number, round)
   if round.is_struck { "{scored}\n{strike(round_number)}" } else { scored }
 }

@@ -141,6 +141,12 @@ pub fn Room.hear(edit self, client: ClientId, line: [u8]) {
   // A line that can't be read may hold an answer, unsealed, so nobody else hears of it.
   claim if commands.parse(line) fails _ { @has_told_only(old self, client) }
 
+  // Nor does anyone else hear of a request for results or a card, or of an amendment that's
+  // refused.
+  claim if commands.parse(line) returns command and (old self).is_private(client, command) {
+    @has_told_only(old self, client)
+  }
+
   // Without a player's code, nobody can put them out of the game, and nobody can put out the host.
   claim if commands.parse(line) returns command {
     @has_ousted_only(old self, command)
@@ -168,10 +174,8 @@ pub fn Room.hear(edit self, client: ClientId, line: [u8]) {
       and identical(truth, typed)
   }
 
-  // What `obey_host` announces for a reveal is still waiting to be sent.
-  claim if (old @roles).get(client) is some(:host)
-      and commands.parse(line) returns :for_host(:reveal_round)
-      and old @quiz.round is not none {
+  // What `obey_host` announces with the totals is still waiting to be sent.
+  claim if commands.parse(line) returns :for_host(order) and (old self).rescores(client, order) {
     any Room.obey_host(room, _) returned _ { identical(self, room) }
   }
 
@@ -201,6 +205,7 @@ fn Room.respond(edit self, client: ClientId, take command: Command) {
   claim @has_admitted_only(old self, client, old command)
   claim @has_ousted_only(old self, old command)
   claim @has_played(old self, client, old command)
+  claim if (old self).is_private(client, old command) { @has_told_only(old self, client) }
 
   @run(client, command) catch refusal { @tell(client, "Refused: {refusal}.") }
 }
@@ -245,6 +250,13 @@ fn Room.is_host(self, client: ClientId) -> Bool { @roles.get(client) is some(:ho
 // Returns the player whose card is asked for, spelled as they joined.
 fn Room.card_holder(self, client: ClientId, name: Text?) -> Text {
   claim if succeeds { @quiz.standings.has_row_for(result) }
+  claim if succeeds {
+    if name is some(typed) {
+      unicode.name_key(result) == unicode.name_key(typed)
+    } else {
+      @plays_as(client, result)
+    }
+  }
 
   player = if name is some(typed) {
     @seats.get(unicode.name_key(typed))?.name else fail Refusal.not_in_table

@@ -28,6 +28,27 @@ spec fn has_obeyed(now: Quiz, before: Quiz, order: HostCommand) -> Bool {
   }
 }
 
+// Whether this is the host's reveal, correction, strike or restoration, and is in turn.
+spec fn Room.rescores(self, sender: ClientId, order: HostCommand) -> Bool {
+  @roles.get(sender) is some(:host) and match order {
+    :reveal_round => @quiz.round is not none
+    :correct(number, truth) => @quiz.can_correct(number, truth.open())
+    :strike(number) => @quiz.counts(number)
+    :restore(number) => @quiz.is_struck(number)
+    :ask(_, _) | :close | :cancel => false
+  }
+}
+
+// Whether this asks for results or a card, or is an amendment that has to be refused.
+spec fn Room.is_private(self, sender: ClientId, command: Command) -> Bool {
+  match command {
+    :results(_) | :card(_) => true
+    :for_host(order) if order is :correct(_, _) | :strike(_) | :restore(_) =>
+      not @rescores(sender, order)
+    else => false
+  }
+}
+
 // Whether the latest message goes to everyone who's in and nobody else, and has this news
 // and then the totals.
 spec fn Room.has_just_announced_with_totals(self, news: Str) -> Bool {

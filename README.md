@@ -45,7 +45,7 @@ The proofs start from a whole line and the connection that sent it, and end at t
 
 **Secrecy**
 - An answer or a true value is sealed as soon as it's read, and only its dimension is left outside the seal. The compiler stops other code from looking inside, so no message can depend on anything else about it. Once a player's or the host's line has been read, nothing but its command has any effect. A line that can't be read gets one reply, to its sender alone.
-- A seal is opened only for the line `reveal` from a connection that's signed in as the host, and that ends the round.
+- A round's seals are opened only for the line `reveal` from a connection that's signed in as the host, and that ends the round. The only other seal that's opened is on the value in the host's `correct`, and only once that's accepted.
 - Where it stops: the code that cuts bytes into lines and reads them sees a value before it's sealed, and a value that can't be read is never sealed. That those give nothing away is only tested. A test also checks that src/seals.stet, the one file that could, has no second way to open a seal. Nothing covers timing, or a host who puts the value in the question.
 
 **Who is who**
@@ -56,17 +56,26 @@ The proofs start from a whole line and the connection that sent it, and end at t
 - Where it stops: that a code is shown only to its owner, the limit on wrong keys, that the right key or code lets you in, and which names are allowed or count as the same are only tested.
 
 **A round**
-- Only the host's `ask`, `close`, `cancel` and `reveal`, and a player's answer, change the round. Each always takes effect when it's in turn, and otherwise leaves the round and the totals as they were.
-- A new round has the question that's before the `=`, the true value that's read from all that's after it, and no answers. Nothing changes that question or value. Closing keeps the answers, and nothing reopens a round.
+- Only the host's `ask`, `close`, `cancel` and `reveal`, and a player's answer, change the round in play. Each always takes effect when it's in turn, and otherwise leaves the round and the totals as they were.
+- A new round has the question that's before the `=`, the true value that's read from all that's after it, and no answers. Nothing changes that question or value while it's in play. Closing keeps the answers, and nothing reopens a round.
 - A round accepts an answer exactly when it's open and the dimensions match. What's read from the player's line goes in under their name, and replaces only their earlier answer.
 - Where it stops: what number and units a text stands for, that each well-formed line is recognized, and the wording of a refusal are only tested.
 
 **A reveal and the totals**
-- The results have the question, the true value as it was typed, and each answer once, best first: under its player's name, as it was typed, converted to the true value's units, and with its score. They're addressed to everyone who has joined, with the new totals.
+- The results have the question, the true value as it was typed, and each answer once, best first: under its player's name, as it was typed, converted to the true value's units, and with its score. Then comes the charge, unless nobody answered. A reveal's results are addressed to everyone who has joined, with the new totals.
 - A score is the distance between the logs of the answer and the truth, to a millionth. It's the same high or low, and zero when the logs are equal.
-- A reveal adds one round and that score for each player who answered, and nothing for anyone else. Nothing else changes a total.
-- The table has each player's own total. One player is placed above another exactly when they have more rounds, or as many and a lower total as it's shown.
+- A round's charge is its worst score, or 1.000 if that's more, and nothing if nobody answered. So missing a round never costs less than any answer in it.
+- A total is always the sum, over the revealed rounds that aren't struck, of the player's score or else the charge. Rounds is how many of those they answered.
+- The table has just the players with one round or more, each with their own total. One is placed above another exactly when their total is lower as it's shown.
 - Where it stops: the proofs say which values are converted and scored, and which cell each goes in. Working out a value's log, the arithmetic of a conversion, writing numbers and lining up columns are only tested.
+
+**Putting it right**
+- Once a round is revealed, nothing adds, changes or removes an answer in it, or changes its question or its number.
+- Only the host's `correct`, `strike` and `restore` change a revealed round, and they leave every other round alone, including the one in play. A correction is accepted exactly when its round counts and the dimensions match, a strike when the round counts, and a restoration when it's struck. Each is then announced to everyone who has joined, with the new totals.
+- A corrected round costs each player just what it would have if that value had been typed first. A struck round costs nothing, like a canceled one, and is restored as it was.
+- When one of those is refused, nothing in the game changes, and just its sender is told. Likewise, `results` and `card` change nothing, and get one reply, to their sender alone.
+- A card has a line for each revealed round, in order, from the same score or charge that went into the total, and then that total.
+- Where it stops: that `results` and `card` reply with the round or the player that was asked for, and are refused to someone who hasn't joined, is only tested. So is the wording of a heading, a strike and a card's lines.
 
 ## What's checked at run time
 This program's own indexes and arithmetic are proved not to fail, apart from the ranges of a cold temperature, a value's log, a converted value, a score, a total, and the counts of rounds and connections. Nor is it proved that nested parentheses fit the stack. Those are checked as it runs, and no input is known to break one. If one did, the server would stop.
@@ -74,6 +83,7 @@ This program's own indexes and arithmetic are proved not to fail, apart from the
 ## What's only tested
 Besides what's named above:
 - The size and dimension of every unit and prefix, against published values.
-- Whole evenings against a plain model, and races to join, rejoin or answer as a round closes.
+- Whole evenings against a plain model, and against a replay with the corrected values typed first and the struck rounds canceled.
+- Races to join, rejoin, strike a round, or answer as a round closes.
 - That a slow, silent, broken or flooding connection doesn't stop the game, and that what's queued is delivered. Someone who opens hundreds of connections can stall it (NOTES.md).
-- The built server with 200 players, 500 connections and the longest lines (test/evening.py).
+- The built server with 200 players, 500 connections and the longest lines, and how soon it answers after 100 rounds (test/evening.py).

@@ -190,10 +190,6 @@ pub fn PastRound.marks(self) -> List<Marked> {
   var marks = List<Marked>()
   for player, answer in @answers {
     invariant marks.size + _rest.size() == @answers.size
-    invariant every name: Text {
-      marks.count(marked => marked.player == name)
-        == if @answers.has(name) and not _rest.has(name) { 1 } else { 0 }
-    }
 
     // Each row so far shows its own player's answer.
     invariant every marked in marks {

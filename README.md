@@ -62,7 +62,7 @@ The proofs start from a whole line and the connection that sent it, and end at t
 - Where it stops: what number and units a text stands for, that each well-formed line is recognized, and the wording of a refusal are only tested.
 
 **A reveal and the totals**
-- The results have the question, the true value as it was typed, and each answer once, best first: under its player's name, as it was typed, converted to the true value's units, and with its score. Then comes the charge, unless nobody answered. A reveal's results are addressed to everyone who has joined, with the new totals.
+- The results have the question, the true value as it was typed, and each answer once, best first: under its player's name, as it was typed, converted to the true value's units, and with its score. If anyone answered, the charge follows. A reveal's results are addressed to everyone who has joined, with the new totals.
 - A score is the distance between the logs of the answer and the truth, to a millionth. It's the same high or low, and zero when the logs are equal.
 - A round's charge is its worst score, or 1.000 if that's more, and nothing if nobody answered. So missing a round never costs less than any answer in it.
 - A total is always the sum, over the revealed rounds that aren't struck, of the player's score or else the charge. Rounds is how many of those they answered.

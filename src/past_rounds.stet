@@ -214,3 +214,19 @@ fn mark(player: Str, answer: Quantity, truth: Quantity) -> Marked {
     score: scores.score(answer.log_size, truth.log_size),
   }
 }
+
+// The players with the best score, in no particular order.
+pub data Closest { players: List<Text>, score: Score }
+
+// Scores that show the same are a tie. It's none if nobody answered.
+pub fn PastRound.closest(self) -> Closest? {
+  best = try @answers.map((_, answer) => scores.score(answer.log_size, @truth.log_size)).min()
+
+  var players = List<Text>()
+  for player, answer in @answers {
+    score = scores.score(answer.log_size, @truth.log_size)
+    if scores.thousandths(score) == scores.thousandths(best) { players.push(player) }
+  }
+
+  Closest { players, score: best }
+}

@@ -23,6 +23,7 @@ Everyone connects with a line client, such as `nc 127.0.0.1 9000`, and types:
 | Host | `correct 2 = 8849 m` | Replaces a revealed round's true value, and scores the round afresh |
 | Host | `strike 2` | Takes a revealed round out of the totals, with its scores and charges |
 | Host | `restore 2` | Brings a struck round back as it was |
+| Host or player | `rounds` | Lists the evening's questions for you, with their numbers |
 | Host or player | `results 2` | Shows you a revealed round as it now stands |
 | Host or player | `card Bo` | Shows you what each round added to a total. A player's bare `card` shows their own |
 | Anyone | `status`, `scores`, `units`, `help`, `quit` | Shows the question, the totals, the units or the commands, or leaves |
@@ -39,6 +40,13 @@ Values look like `0.3 km`, `93 million miles`, `9.8 m/s^2`, `4 kJ/(kg K)`, `8000
       #  Player  Rounds  Total
       1  Bo           1  0.121
       2  Ann          1  0.301
+
+Once the next question has its first answer, `rounds` shows this. The round in play keeps its secrets until the reveal, even from the host.
+
+    Questions so far:
+      Round  True value  Answers  Closest  Score  Question
+          1  150 t             2  Bo       0.121  Mass of a blue whale?
+          2  sealed            1  sealed          Height of Everest?
 
 ## What's proved
 The proofs start from a whole line and the connection that sent it, and end at the messages that are queued in reply.

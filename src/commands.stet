@@ -11,6 +11,7 @@ pub type Command =
   | for_host(HostCommand)
   | status
   | scores
+  | rounds
   | results(round_number: Int)
   | card(name: Text?)  // With no name, it's the sender's own.
   | help
@@ -70,6 +71,7 @@ spec fn Command.is_typed_in(self, line: Str) -> Bool {
     :join(_) => verb == "join"
     :rejoin(_, _) => verb == "rejoin"
     :results(number) => verb == "results" and rest.parse_digits(10) == number
+    :rounds => verb == "rounds"
     :nothing_typed | :status | :scores | :help | :units | :quit => true
   }
 }
@@ -100,6 +102,8 @@ pub fn parse(bytes: [u8]) -> Command {
     ("restore", _) => :for_host(:restore(parse_round_number(rest, "restore N")))
     ("status", []) => :status
     ("scores", []) => :scores
+    ("rounds", []) => :rounds
+    ("rounds", _) => fail BadLine.usage("rounds, with nothing after it")
     ("results", _) => :results(parse_round_number(rest, "results N"))
     ("card", []) => :card(none)
     ("card", [name]) => :card(name)
@@ -169,6 +173,7 @@ expect parse("correct {each("", "2 8849 m", "= 1 m", "two = 1 m", "2 = 1 m = 1 m
 
 expect parse("Results  12") is :results(12)
 expect parse("results {each("", "two", "-1", "1.5", "1 2", "9".repeat(20))}") fails :usage(_)
-expect parse(each("join", "card Ann Bo")) fails :usage(_)
+expect parse(" Rounds ") is :rounds
+expect parse(each("join", "card Ann Bo", "rounds 1")) fails :usage(_)
 expect parse("join \u{1b}[2J") fails :unprintable
 expect parse([0xff]) fails :unprintable

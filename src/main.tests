@@ -369,6 +369,40 @@ test "an evening with a latecomer, a mistyped value and struck rounds" with scen
   })
 }
 
+test "the round in play is listed, and shows no value or score until its reveal" with scenarios {
+  with_whale_question(() => {
+    _ = send("cy", "join Cy\n")
+    asker = each("host", "ann", "cy")
+    expect send_quietly(asker, "rounds") == """
+      Questions so far:
+        Round  True value  Answers  Closest  Score  Question
+            1  sealed            0  nobody          Mass of a blue whale?
+
+      """
+
+    _ = (send("ann", "1 t\n3e8 g\n"), send("bo", "250000 lbs\n"))
+    sealed = """
+      Questions so far:
+        Round  True value  Answers  Closest  Score  Question
+            1  sealed            2  sealed          Mass of a blue whale?
+
+      """
+
+    expect send_quietly(asker, "rounds") == sealed
+    _ = send("host", "close\n")
+    expect send_quietly(asker, "rounds") == sealed
+
+    _ = send("host", "reveal\nask A day? = 24 h\n")
+    expect send_quietly(asker, "rounds") == """
+      Questions so far:
+        Round  True value  Answers  Closest  Score  Question
+            1  150 t             2  Bo       0.121  Mass of a blue whale?
+            2  sealed            0  nobody          A day?
+
+      """
+  })
+}
+
 test "of two hosts who strike a round as a player answers, just one does" with scenarios {
   with_whale_question(() => {
     _ = (send("ann", "15 t\n"), send("host", "reveal\nask A day? = 24 h\n"))
@@ -552,6 +586,7 @@ test "anyone may ask for help, and for the units" with scenarios {
       "correct N = VALUE",
       "strike N",
       "restore N",
+      "rounds  ",
       "results N",
       "card NAME",
     ]

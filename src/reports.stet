@@ -3,6 +3,7 @@ import unicode
 import ./catalog
 import ./past_rounds { Outcome, PastRound }
 import ./quiz { Quiz }
+import ./rounds { Round }
 import ./scores
 import ./standings { Standings }
 
@@ -24,6 +25,7 @@ pub const help = """
     strike N, restore N   take round N out of the totals, or put it back
   Everyone:
     status, scores        show the question again, or the totals
+    rounds                list the questions so far, with their numbers
     results N             show revealed round N again
     card NAME             show how a total adds up (for your own, just: card)
     units, help, quit
@@ -165,6 +167,51 @@ fn describe(outcome: Outcome) -> Text {
     :struck => "struck"
   }
 }
+
+pub fn round_list(quiz: Quiz) -> Text {
+  if quiz.past.is_empty() and quiz.round is none { return "No questions so far." }
+
+  var rows: List<List<Text>> = [["Round", "True value", "Answers", "Closest", "Score", "Question"]]
+  for at, round in quiz.past { rows.push(revealed_row(at + 1, round)) }
+  if quiz.round is some(round) { rows.push(sealed_row(quiz.round_number(), round)) }
+  "Questions so far:\n{indented_table(rows, [:right, :left, :right, :left, :right, :left])}"
+}
+
+fn revealed_row(number: Int, round: PastRound) -> List<Text> {
+  (closest, score): (Text, Text) = if round.is_struck {
+    ("struck", "")
+  } else if round.closest() is some(best) {
+    (name_or_count(best.players), scores.format(best.score))
+  } else {
+    ("nobody", "")
+  }
+
+  ["{number}", round.truth.typed, "{round.answers.size}", closest, score, round.question]
+}
+
+// Who is closest would hint at the true value, so that waits for the reveal too.
+fn sealed_row(number: Int, round: Round) -> List<Text> {
+  closest = if round.answer_count() == 0 { "nobody" } else { "sealed" }
+  ["{number}", "sealed", "{round.answer_count()}", closest, "", round.question]
+}
+
+const max_named = 3
+
+fn name_or_count(players: [Text]) -> Text {
+  if players.size > max_named { return "{players.size} players" }
+  players.sorted_by(player => alphabetical_key(player)).join(", ")
+}
+
+// Case doesn't count, and accents only decide between names that are otherwise the same.
+fn alphabetical_key(name: Str) -> (List<Char>, Text) {
+  key = unicode.name_key(name)
+  (unicode.nfd(key).chars.filter(char => unicode.category(char) is not :nonspacing_mark), key)
+}
+
+expect name_or_count(["Cy", "bo", "Ann"]) == "Ann, bo, Cy"
+expect name_or_count(["Zoë", "Eve", "Émile"]) == "Émile, Eve, Zoë"
+expect name_or_count(each(["Zoë", "zoe"], ["zoe", "Zoë"])) == "zoe, Zoë"
+expect name_or_count(["Di", "Cy", "bo", "Ann"]) == "4 players"
 
 fn indented_table(rows: [List<Text>], alignments: [unicode.Align]) -> Text {
   unicode.format_table(rows, alignments).lines().map(line => "  {line}").join("\n")

@@ -232,9 +232,11 @@ fn Room.run(edit self, client: ClientId, take command: Command) {
       if not @is_host(client) { fail Refusal.not_host }
       @obey_host(order)
     }
-    :status | :scores | :results(_) | :card(_) if not @is_in(client) => fail Refusal.not_in
+    :status | :scores | :rounds | :results(_) | :card(_) if not @is_in(client) =>
+      fail Refusal.not_in
     :status => @tell(client, reports.status(@quiz))
     :scores => @tell(client, reports.totals(@quiz.standings))
+    :rounds => @tell(client, reports.round_list(@quiz))
     :results(number) => @tell(client, reports.results(number, @quiz.past_round(number)))
     :card(name) => @tell(client, reports.card(@quiz, @card_holder(client, name)))
     :help => @tell(client, reports.help)

@@ -42,7 +42,7 @@ fn Secret.typed(self, world: Int) -> Text {
   "{figures}e{exponent} {if @kind is :mass { measure.mass } else { measure.length }}"
 }
 
-type Word = close | cancel | status | scores | help
+type Word = close | cancel | status | scores | rounds | help
 type Step = ask(Secret) | answer(Secret) | say(Word) | try_to_reveal
 
 fn Room.take_step(edit self, sender: ClientId, step: Step, world: Int) {
@@ -82,6 +82,7 @@ type Review =
   | restore(RoundNumber)
   | results(RoundNumber)
   | card
+  | rounds
 
 fn Value.as_mass(self) -> Text { "{@figures}e{@exponent} {@measure.mass}" }
 
@@ -92,6 +93,7 @@ fn Review.typed(self) -> Text {
     :restore(number) => "restore {number}"
     :results(number) => "results {number}"
     :card => "card Ann"
+    :rounds => "rounds"
   }
 }
 
@@ -154,7 +156,7 @@ test "the totals are as if corrected values had been typed first, and struck rou
         :strike(number) | :restore(number) => if edit rounds.get(number - 1) is some(round) {
           round.is_struck = review is :strike(_)
         }
-        :results(_) | :card => {}
+        :results(_) | :card | :rounds => {}
       }
     }
 

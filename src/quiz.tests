@@ -1,3 +1,4 @@
+import ./reports
 import ./standings { Tally }
 
 // In the model, every value is a power of ten, so a score is a difference of whole numbers.
@@ -13,7 +14,9 @@ table Measure | symbol: Str | kind: Str | exponent: Int {
 
 data Value { exponent: Exponent, measure: Measure }
 
-fn Value.quantity(self) -> Sealed { Sealed.parse("1e{@exponent} {@measure.symbol}") }
+fn Value.typed(self) -> Text { "1e{@exponent} {@measure.symbol}" }
+
+fn Value.quantity(self) -> Sealed { Sealed.parse(@typed()) }
 
 fn Value.order(self) -> Int { @exponent + @measure.exponent }
 
@@ -90,6 +93,30 @@ fn Model.tally(self, player: Player) -> Tally {
   Tally { rounds, total: total * 1_000_000 }
 }
 
+fn Played.closest(self) -> Text {
+  if @is_struck { return "struck" }
+  best = @answers.map((_, answer) => @score(answer)).min() else return "nobody"
+  tied =
+    Player.all.filter(player => @answers.get(player) is some(answer) and @score(answer) == best)
+  "{tied.map(player => player.name).join(", ")} {best}.000"
+}
+
+// The words of the list that `rounds` shows, with one space between them.
+fn Model.round_list(self) -> Text {
+  var lines = List<Text>()
+  for at, round in @revealed {
+    lines.push("{at + 1} {round.truth.typed()} {round.answers.size} {round.closest()} How much?")
+  }
+
+  if @truth is not none {
+    closest = if @answers.is_empty() { "nobody" } else { "sealed" }
+    lines.push("{lines.size + 1} sealed {@answers.size} {closest} How much?")
+  }
+
+  if lines.is_empty() { return "No questions so far." }
+  "Questions so far: Round True value Answers Closest Score Question {lines.join(" ")}"
+}
+
 fn Quiz.take_step(edit self, step: Step) -> Bool {
   {
     match step {
@@ -118,6 +145,8 @@ test "an evening agrees with a plain model" (evening: List<(Value, List<Step>)>)
       for player in Player.all {
         expect quiz.standings.tally(player.name) == model.tally(player)
       }
+
+      expect reports.round_list(quiz).words().list().join(" ") == model.round_list()
     }
   }
 }

@@ -2,6 +2,7 @@
 """Drives the built server over real sockets, at its largest sizes."""
 import math
 import os
+import re
 import select
 import socket
 import subprocess
@@ -157,6 +158,15 @@ def expected_table(names, rounds):
     return table
 
 
+def expected_line(number, truth, answers):
+    """Returns a round's number, answers, closest and score, as `rounds` should list them."""
+    shown = {name: round(abs(math.log10(answer / truth)), 3) for name, answer in answers.items()}
+    best = min(shown.values())
+    tied = sorted(name for name, score in shown.items() if score == best)
+    closest = ", ".join(tied) if len(tied) <= 3 else f"{len(tied)} players"
+    return [str(number), str(len(answers)), closest, f"{best:.3f}"]
+
+
 def play_round(host, names, players, number):
     """One player misses each round after the first. The last round has the longest lines."""
     fill = padded if number == LONG_EVENING else str
@@ -211,6 +221,15 @@ def play_a_long_evening():
     assert [line.split()[0] for line in card[2:-1]] == [str(at + 1) for at in range(LONG_EVENING)]
     assert [line.split()[0] for line in card if "missed" in line] == ["7"]
     assert float(card[-1].split()[1]) == table[names[7]][1]
+
+    host.send(padded("ask " + "Why? " * 100 + "= 86753 m"))
+    host.read_until("Dimension")
+    listed = timed("rounds", lambda: host.read_until(f"    {LONG_EVENING + 1}"))
+    *revealed, in_play = [re.split(" {2,}", line.strip()) for line in listed[2:]]
+    assert [[cells[0], *cells[2:5]] for cells in revealed] == [
+        expected_line(at + 1, *played) for at, played in enumerate(rounds)
+    ]
+    assert in_play == [str(LONG_EVENING + 1), "sealed", "0", "nobody", ("Why? " * 100).strip()]
 
 
 def with_server(play):

@@ -218,12 +218,47 @@ fn mark(player: Str, answer: Quantity, truth: Quantity) -> Marked {
 // The players with the best score, in no particular order.
 pub data Closest { players: List<Text>, score: Score }
 
-// Scores that show the same are a tie. It's none if nobody answered.
+// A player's score in thousandths, as it's shown, if they answered.
+spec fn PastRound.shown_score(self, player: Str) -> Int? {
+  answer = try @answers.get(player)
+  scores.thousandths(scores.score(answer.log_size, @truth.log_size))
+}
+
+// Scores that show the same are a tie.
 pub fn PastRound.closest(self) -> Closest? {
+  claim (result is none) == @answers.is_empty()
+
+  // Everyone whose score shows as the one that's given is there once, and nobody else is.
+  claim if result is some(closest) {
+    not closest.players.is_empty() and every player: Text {
+      closest.players.count(named => named == player)
+        == if @shown_score(player) == scores.thousandths(closest.score) { 1 } else { 0 }
+    }
+  }
+
+  // Nobody is given as closest when another player's score shows lower.
+  claim if result is some(closest) {
+    every named in closest.players {
+      every other: Text {
+        @shown_score(named) is some(theirs)
+          and if @shown_score(other) is some(shown) { theirs <= shown }
+      }
+    }
+  }
+
   best = try @answers.map((_, answer) => scores.score(answer.log_size, @truth.log_size)).min()
 
   var players = List<Text>()
   for player, answer in @answers {
+    invariant every name: Text {
+      players.count(named => named == name)
+        == if not _rest.has(name) and @shown_score(name) == scores.thousandths(best) {
+          1
+        } else {
+          0
+        }
+    }
+
     score = scores.score(answer.log_size, @truth.log_size)
     if scores.thousandths(score) == scores.thousandths(best) { players.push(player) }
   }

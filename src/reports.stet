@@ -169,15 +169,46 @@ fn describe(outcome: Outcome) -> Text {
 }
 
 pub fn round_list(quiz: Quiz) -> Text {
+  // Below the headings, each revealed round has a row under its own number, and then so does the
+  // round in play. There are no other rows.
+  claim (quiz.past.is_empty() and quiz.round is none)
+    or any indented_table(rows, _) returned drawn {
+      result.ends_with(drawn)
+        and rows.size == 1 + quiz.past.size + (if quiz.round is none { 0 } else { 1 })
+        and rows[0] == ["Round", "True value", "Answers", "Closest", "Score", "Question"]
+        and (every at, round in quiz.past { rows[at + 1] == revealed_row(at + 1, round) })
+        and if quiz.round is some(round) {
+          rows[rows.size - 1] == sealed_row(quiz.past.size + 1, round)
+        }
+    }
+
   if quiz.past.is_empty() and quiz.round is none { return "No questions so far." }
 
   var rows: List<List<Text>> = [["Round", "True value", "Answers", "Closest", "Score", "Question"]]
-  for at, round in quiz.past { rows.push(revealed_row(at + 1, round)) }
+  for at, round in quiz.past {
+    invariant rows.size == at + 1
+    invariant rows[0] == ["Round", "True value", "Answers", "Closest", "Score", "Question"]
+    invariant every done in 0..at { rows[done + 1] == revealed_row(done + 1, quiz.past[done]) }
+
+    rows.push(revealed_row(at + 1, round))
+  }
+
   if quiz.round is some(round) { rows.push(sealed_row(quiz.round_number(), round)) }
   "Questions so far:\n{indented_table(rows, [:right, :left, :right, :left, :right, :left])}"
 }
 
 fn revealed_row(number: Int, round: PastRound) -> List<Text> {
+  claim result.size == 6 and result[0] == "{number}" and result[5] == round.question
+  claim result[1] == round.truth.typed and result[2] == "{round.answers.size}"
+  claim if round.is_struck { result[3] == "struck" and result[4] == "" }
+  claim if not round.is_struck and round.answers.is_empty() {
+    result[3] == "nobody" and result[4] == ""
+  }
+
+  claim if not round.is_struck and round.closest() is some(best) {
+    result[3] == name_or_count(best.players) and result[4] == scores.format(best.score)
+  }
+
   (closest, score): (Text, Text) = if round.is_struck {
     ("struck", "")
   } else if round.closest() is some(best) {
@@ -191,6 +222,9 @@ fn revealed_row(number: Int, round: PastRound) -> List<Text> {
 
 // Who is closest would hint at the true value, so that waits for the reveal too.
 fn sealed_row(number: Int, round: Round) -> List<Text> {
+  claim result.size == 6 and result[0] == "{number}" and result[5] == round.question
+  claim result[2] == "{round.answer_count()}"
+
   closest = if round.answer_count() == 0 { "nobody" } else { "sealed" }
   ["{number}", "sealed", "{round.answer_count()}", closest, "", round.question]
 }

@@ -141,10 +141,15 @@ pub fn Room.hear(edit self, client: ClientId, line: [u8]) {
   // A line that can't be read may hold an answer, unsealed, so nobody else hears of it.
   claim if commands.parse(line) fails _ { @has_told_only(old self, client) }
 
-  // Nor does anyone else hear of a request for results or a card, or of an amendment that's
-  // refused.
+  // Nor does anyone else hear of a request for the list, results or a card, or of an amendment
+  // that's refused.
   claim if commands.parse(line) returns command and (old self).is_private(client, command) {
     @has_told_only(old self, client)
+  }
+
+  // The host and the players can have the list at any point.
+  claim if old @has_role(client) and commands.parse(line) returns :rounds {
+    @has_just_listed_rounds(old self)
   }
 
   // Without a player's code, nobody can put them out of the game, and nobody can put out the host.
@@ -206,6 +211,7 @@ fn Room.respond(edit self, client: ClientId, take command: Command) {
   claim @has_ousted_only(old self, old command)
   claim @has_played(old self, client, old command)
   claim if (old self).is_private(client, old command) { @has_told_only(old self, client) }
+  claim if old @has_role(client) and old command is :rounds { @has_just_listed_rounds(old self) }
 
   @run(client, command) catch refusal { @tell(client, "Refused: {refusal}.") }
 }

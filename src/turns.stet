@@ -39,10 +39,10 @@ spec fn Room.rescores(self, sender: ClientId, order: HostCommand) -> Bool {
   }
 }
 
-// Whether this asks for results or a card, or is an amendment that has to be refused.
+// Whether this asks for the list, results or a card, or is an amendment that has to be refused.
 spec fn Room.is_private(self, sender: ClientId, command: Command) -> Bool {
   match command {
-    :results(_) | :card(_) => true
+    :rounds | :results(_) | :card(_) => true
     :for_host(order) if order is :correct(_, _) | :strike(_) | :restore(_) =>
       not @rescores(sender, order)
     else => false
@@ -55,6 +55,13 @@ spec fn Room.has_just_announced_with_totals(self, news: Str) -> Bool {
   @outbox.items().last() is some(message)
     and message.text == "\n{news}\n{reports.totals(@quiz.standings)}\n"
     and every client: ClientId { message.to.has(client) == @has_role(client) }
+}
+
+// Whether nothing but the outbox has changed, and its latest message is the list of questions.
+spec fn Room.has_just_listed_rounds(self, before: Room) -> Bool {
+  identical(self, Room { ..before, outbox: @outbox })
+    and @outbox.items().last() is some(message)
+    and message.text == "{reports.round_list(before.quiz)}\n"
 }
 
 // Whether just one message has been added, which goes to this connection alone.

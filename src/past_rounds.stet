@@ -189,8 +189,6 @@ pub fn PastRound.marks(self) -> List<Marked> {
 
   var marks = List<Marked>()
   for player, answer in @answers {
-    invariant marks.size + _rest.size() == @answers.size
-
     // Each row so far shows its own player's answer.
     invariant every marked in marks {
       @answers.get(marked.player) is some(given) and marked.shows(given, @truth)

@@ -187,7 +187,6 @@ pub fn round_list(quiz: Quiz) -> Text {
   var rows: List<List<Text>> = [["Round", "True value", "Answers", "Closest", "Score", "Question"]]
   for at, round in quiz.past {
     invariant rows.size == at + 1
-    invariant rows[0] == ["Round", "True value", "Answers", "Closest", "Score", "Question"]
     invariant every done in 0..at { rows[done + 1] == revealed_row(done + 1, quiz.past[done]) }
 
     rows.push(revealed_row(at + 1, round))

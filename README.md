@@ -85,6 +85,12 @@ The proofs start from a whole line and the connection that sent it, and end at t
 - A card has a line for each revealed round, in order, from the same score or charge that went into the total, and then that total.
 - Where it stops: that `results` and `card` reply with the round or the player that was asked for, and are refused to someone who hasn't joined, is only tested. So is the wording of a heading, a strike and a card's lines.
 
+**The list of questions**
+- The list has one line for each revealed round, in order, then one for the round in play, and no others. Each has its own number, its count of answers and its question. A revealed round's line has its true value as it now stands, and `struck`, `nobody`, or its closest players and their score.
+- A round's closest players are just those whose scores show lowest, each once, and the score that's given is theirs.
+- Asking for the list changes nothing in the game, and gets one reply, to its sender alone. For the host or a player, that reply is always the list. Under Secrecy, it can't depend on a sealed value.
+- Where it stops: turning the closest players into a cell (their names in order, or a count) is only tested. So are the heading, the words `sealed` and `nobody` for the round in play, the reply when there's nothing to list, and the refusal of `rounds 1` or of someone who hasn't joined.
+
 ## What's checked at run time
 This program's own indexes and arithmetic are proved not to fail, apart from the ranges of a cold temperature, a value's log, a converted value, a score, a total, and the counts of rounds and connections. Nor is it proved that nested parentheses fit the stack. Those are checked as it runs, and no input is known to break one. If one did, the server would stop.
 
@@ -92,6 +98,6 @@ This program's own indexes and arithmetic are proved not to fail, apart from the
 Besides what's named above:
 - The size and dimension of every unit and prefix, against published values.
 - Whole evenings against a plain model, and against a replay with the corrected values typed first and the struck rounds canceled.
-- Races to join, rejoin, strike a round, or answer as a round closes.
+- Races to join, rejoin, strike a round, list the questions during a reveal, or answer as a round closes.
 - That a slow, silent, broken or flooding connection doesn't stop the game, and that what's queued is delivered. Someone who opens hundreds of connections can stall it (NOTES.md).
 - The built server with 200 players, 500 connections and the longest lines, and how soon it answers after 100 rounds (test/evening.py).

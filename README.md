@@ -88,7 +88,7 @@ The proofs start from a whole line and the connection that sent it, and end at t
 **The list of questions**
 - The list has one line for each revealed round, in order, then one for the round in play, and no others. Each has its own number, its count of answers and its question. A revealed round's line has its true value as it now stands, and `struck`, `nobody`, or its closest players and their score.
 - A round's closest players are just those whose scores show lowest, each once, and the score that's given is theirs.
-- Asking for the list changes nothing in the game, and gets one reply, to its sender alone. For the host or a player, that reply is always the list. Under Secrecy, it can't depend on a sealed value.
+- Asking for the list changes nothing in the game, and gets one reply, to its sender alone. For the host or a player, that reply is always the list. Like any message, it can't depend on what's inside a seal.
 - Where it stops: turning the closest players into a cell (their names in order, or a count) is only tested. So are the heading, the words `sealed` and `nobody` for the round in play, the reply when there's nothing to list, and the refusal of `rounds 1` or of someone who hasn't joined.
 
 ## What's checked at run time

@@ -49,7 +49,10 @@ Once the next question has its first answer, `rounds` shows this. The round in p
           2  sealed            1  sealed          Height of Everest?
 
 ## What's proved
-The proofs start from a whole line and the connection that sent it, and end at the messages that are queued in reply.
+The proofs start from a whole line and the connection that sent it, and end at the messages that are queued in reply. So for every rule below, these are only tested:
+- That a well-formed line is recognized as its command, and what number and units a text stands for.
+- The wording of a reply, how a number is written, and that a table is printed with all that was put in it.
+- That a queued message arrives, and that nobody is disconnected by mistake. A connection that falls too far behind is dropped, and a host who pastes many corrections at once can drop everyone (NOTES.md).
 
 **Secrecy**
 - An answer or a true value is sealed as soon as it's read, and only its dimension is left outside the seal. The compiler stops other code from looking inside, so no message can depend on anything else about it. Once a player's or the host's line has been read, nothing but its command has any effect. A line that can't be read gets one reply, to its sender alone.
@@ -57,17 +60,17 @@ The proofs start from a whole line and the connection that sent it, and end at t
 - Where it stops: the code that cuts bytes into lines and reads them sees a value before it's sealed, and a value that can't be read is never sealed. That those give nothing away is only tested. A test also checks that src/seals.stet, the one file that could, has no second way to open a seal. Nothing covers timing, or a host who puts the value in the question.
 
 **Who is who**
-- A connection becomes the host only by typing a key that has the SHA-256 of `HOST_KEY`.
+- A connection becomes the host only by typing `HOST_KEY`, which is compared by its SHA-256.
 - It gets a player's name only by joining under one that nobody has had, or by giving that name's code. A code comes from 16 random bytes, and never changes. No two connections have one name at once.
-- No line takes away someone else's role, except one that gives that player's code.
-- The message that's sent next is the oldest in the queue, and it goes only to the connections that it's addressed to.
+- No command signs someone else out, except a `rejoin` with that player's code.
+- Messages leave the queue in order, and each goes only to the connections that it's addressed to.
 - Where it stops: that a code is shown only to its owner, the limit on wrong keys, that the right key or code lets you in, and which names are allowed or count as the same are only tested.
 
 **A round**
-- Only the host's `ask`, `close`, `cancel` and `reveal`, and a player's answer, change the round in play. Each always takes effect when it's in turn, and otherwise leaves the round and the totals as they were.
+- Only the host's `ask`, `close`, `cancel` and `reveal`, and a player's answer, change the round in play. Each takes effect whenever the rules allow it, and otherwise leaves the round and the totals as they were.
 - A new round has the question that's before the `=`, the true value that's read from all that's after it, and no answers. Nothing changes that question or value while it's in play. Closing keeps the answers, and nothing reopens a round.
 - A round accepts an answer exactly when it's open and the dimensions match. What's read from the player's line goes in under their name, and replaces only their earlier answer.
-- Where it stops: what number and units a text stands for, that each well-formed line is recognized, and the wording of a refusal are only tested.
+- Where it stops: what players are told of the round in play, by `ask` or `status`, is only tested. So is that a refusal names both dimensions.
 
 **A reveal and the totals**
 - The results have the question, the true value as it was typed, and each answer once, best first: under its player's name, as it was typed, converted to the true value's units, and with its score. If anyone answered, the charge follows. A reveal's results are addressed to everyone who has joined, with the new totals.
@@ -75,7 +78,7 @@ The proofs start from a whole line and the connection that sent it, and end at t
 - A round's charge is its worst score, or 1.000 if that's more, and nothing if nobody answered. So missing a round never costs less than any answer in it.
 - A total is always the sum, over the revealed rounds that aren't struck, of the player's score or else the charge. Rounds is how many of those they answered.
 - The table has just the players with one round or more, each with their own total. One is placed above another exactly when their total is lower as it's shown.
-- Where it stops: the proofs say which values are converted and scored, and which cell each goes in. Working out a value's log, the arithmetic of a conversion, writing numbers and lining up columns are only tested.
+- Where it stops: the proofs say which values are converted and scored, and where each goes in the table. Working out a value's log and the arithmetic of a conversion are only tested. So is that `scores` replies with the table, and is refused to someone who hasn't joined.
 
 **Putting it right**
 - Once a round is revealed, nothing adds, changes or removes an answer in it, or changes its question or its number.
@@ -83,13 +86,13 @@ The proofs start from a whole line and the connection that sent it, and end at t
 - A corrected round costs each player just what it would have if that value had been typed first. A struck round costs nothing, like a canceled one, and is restored as it was.
 - When one of those is refused, nothing in the game changes, and just its sender is told. Likewise, `results` and `card` change nothing, and get one reply, to their sender alone.
 - A card has a line for each revealed round, in order, from the same score or charge that went into the total, and then that total.
-- Where it stops: that `results` and `card` reply with the round or the player that was asked for, and are refused to someone who hasn't joined, is only tested. So is the wording of a heading, a strike and a card's lines.
+- Where it stops: that `results` and `card` reply with the round or the player that was asked for, and are refused to someone who hasn't joined, is only tested.
 
 **The list of questions**
 - The list has one line for each revealed round, in order, then one for the round in play, and no others. Each has its own number, its count of answers and its question. A revealed round's line has its true value as it now stands, and `struck`, `nobody`, or its closest players and their score.
 - A round's closest players are just those whose scores show lowest, each once, and the score that's given is theirs.
 - Asking for the list changes nothing in the game, and gets one reply, to its sender alone. For the host or a player, that reply is always the list. Like any message, it can't depend on what's inside a seal.
-- Where it stops: turning the closest players into a cell (their names in order, or a count) is only tested. So are the heading, the words `sealed` and `nobody` for the round in play, the reply when there's nothing to list, and the refusal of `rounds 1` or of someone who hasn't joined.
+- Where it stops: who is closest is proved, but writing their names in alphabetical order, or counting them, is only tested. So are what the round in play shows in place of its secrets, the reply when there's nothing to list, and the refusal of `rounds 1` or of someone who hasn't joined.
 
 ## What's checked at run time
 This program's own indexes and arithmetic are proved not to fail, apart from the ranges of a cold temperature, a value's log, a converted value, a score, a total, and the counts of rounds and connections. Nor is it proved that nested parentheses fit the stack. Those are checked as it runs, and no input is known to break one. If one did, the server would stop.
@@ -99,5 +102,5 @@ Besides what's named above:
 - The size and dimension of every unit and prefix, against published values.
 - Whole evenings against a plain model, and against a replay with the corrected values typed first and the struck rounds canceled.
 - Races to join, rejoin, strike a round, list the questions during a reveal, or answer as a round closes.
-- That a slow, silent, broken or flooding connection doesn't stop the game, and that what's queued is delivered. Someone who opens hundreds of connections can stall it (NOTES.md).
+- That a slow, silent, broken or flooding connection doesn't stop the game. Someone who opens hundreds of connections can stall it (NOTES.md).
 - The built server with 200 players, 500 connections and the longest lines, and how soon it answers after 100 rounds (test/evening.py).

@@ -30,3 +30,29 @@ All of it was on the built server, over sockets.
 - Odd names and questions, CR LF, binary junk, lines at and over the limit, a half-closed connection, and a stranger asking to see or change the game.
 - 30 joins under one name at once, and 100 races of an answer, `rounds` and two hosts' reveals. A stop during a round, and a restart.
 - Six kinds of flood from one player, which delayed the host by under 20 ms. After 100 rounds with 200 players, `rounds` took 1 ms.
+
+## 2027-01-07, at 35cf281
+One small new bug. I found no leak, panic, wrong score or wrong total. The code hasn't changed since the review above, so its two bugs are still open.
+
+### Bug
+**3. A Turkish name in another case is taken for a different name.**
+- Input: `İpek` joins, and answers a round that's then revealed. The host types `card ipek`. One new connection types `rejoin ipek` with her code, and another types `join ipek`.
+- Right answer: her card, her seat, and `that name is taken`. `ipek` is `İpek` in lower case, and NOTES.md says "case doesn't make it a different name", with no exception.
+- What it did: `Refused: that name isn't in the table.`, then `Refused: that name and code don't match.`, and then it seated a second player. Likewise, `Işık`, `IŞIK` and `ışık` are three players. `Straße` and `STRASSE` are one, as are `Οδυσσέας` and `ΟΔΥΣΣΈΑΣ`.
+
+### For the owner to decide
+These follow the rules as they're written, so I don't count them as bugs. I tried each.
+- **One wild answer puts whoever missed that round out of the running.** The charge has no cap, and anyone can take a second name. Ann led Bo by 0.301 and missed round 2, in which `Bo2` joined and answered `1e30 m`. She was charged 26.053, and Bo led by over 25. Every later arrival pays that too, though README.md says "a latecomer can still win". The host can only strike the whole round.
+- **A name can pass for another.** `Аnn` with a Cyrillic А answered `1 g`, and the results and totals showed two Anns. Players may also be called `struck`, `nobody` or `sealed`, and then only the score tells their line in `rounds` from the real thing.
+- **One script can shut friends out, and the host can't remove it.** Joining and quitting used up all 200 names for the evening in 0.02 s. With 499 silent connections, a latecomer waited two minutes for any reply. A flood from 300 connections that never joined held each of the host's lines for 5 to 8 s.
+- **A compass letter is read as a unit.** `ask Latitude of London? = 51.5° N` starts a round in degrees times newtons, so `51°` is refused. Likewise, `20 degrees (C)` is degrees times coulombs. The odd dimension is announced, so the host can cancel.
+
+### What I tried
+All of it was on the built server, over sockets.
+- 3,997 random compound units, with nesting, powers, division and two-word names. Each was answered in base units at a known ratio, and every conversion and score matched 60-digit arithmetic. After those rounds, `rounds` sent 1.6 MB in 20 ms.
+- Some 100 everyday spellings, conversions at the edge of rounding and between temperature scales, and 45 names and questions with joiners, marks and other scripts. A value pasted with a no-break space or a true minus sign is refused.
+- Lines of up to 3 MB in pieces, with a command as their tail, and the server's own reports typed back in. None was obeyed.
+- Wrong keys from 198 addresses, which didn't lock out another; 60 right keys in a row; and a right key sent behind a wrong one.
+- Running out of file descriptors, 3,000 reset connections, and the server suspended for over two minutes with an answer waiting.
+- The time limits on the real clock: a stalled reader went after 71 s and kept their answer, and a silent visitor went after 121 s.
+- Ctrl-C, once and twice, with one player typing and another stalled. The others got the totals, and nothing from the round in play.

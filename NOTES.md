@@ -1,7 +1,7 @@
 # Notes
 
 ## Open questions about the spec
-- What should `rounds` show of the round in play? The ticket lists every question that has been asked, with its true value, closest player and score. But those would give the value away before the reveal, which SPEC.md and rule 1 forbid. So its line has its number, its count of answers and its question, with `sealed` as its true value and its closest, and no score, even for the host. Its closest is `nobody` until someone answers.
+None.
 
 ## Rules that must always hold
 1. Nobody is sent my answer or the true value before that round's reveal, not even me or the host.
@@ -17,6 +17,9 @@
 11. Each question that has been asked and not canceled is in the `rounds` list once, under its own number.
 12. Nobody is given as closest when another player's score in that round shows lower.
 13. Asking for the list changes nothing, and nobody else hears of it.
+14. If I keep up with what I'm sent, nobody's paste disconnects me.
+15. Every symbol that `units` lists, with each prefix that it's said to take, is read as that unit.
+16. What I'm told of a round before its reveal doesn't give away the units of its true value.
 
 ## Other rules
 - A round counts once it's revealed, unless it's struck. It charges every player who has no answer in it, even one who joins later. The charge is its worst score, or 1.000 if that's more. A round that nobody answered charges nothing, and its results name no charge.
@@ -27,7 +30,8 @@
 - A struck round can't be struck or corrected, and only a struck round can be restored. Its results are as they were, and then say that it's struck.
 - A card has a line for each revealed round, and then the total. It's refused for a name that isn't in the table, and the host has none.
 - `rounds` is for the host and the players, at any point, and is refused with anything after it. With nothing to list, the reply is `No questions so far.`
-- In that list, best scores that show the same are a tie. Two or three tied players are named in alphabetical order, whatever their case or accents, and more are counted. A struck round's closest is `struck`, even if nobody answered, and any other unanswered round's is `nobody`. Neither has a score.
+- The round in play is listed with its number, its count of answers and its question, with `sealed` as its true value and its closest, and no score, even for the host. Its closest is `nobody` until someone answers.
+- In that list, best scores that show the same are a tie. Two or three tied players are named in alphabetical order, whatever their case or accents, and more are counted. A letter such as Ł, Đ or Ø comes after Z. A struck round's closest is `struck`, even if nobody answered, and any other unanswered round's is `nobody`. Neither has a score.
 - The host is whoever types the key that the server was started with. They know the true value, and so can't answer.
 - Only a question's dimension is announced. Its units would hint at the true value, so they're shown at the reveal.
 - Everyone is told when a player first answers, but not when they change it.

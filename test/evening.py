@@ -7,6 +7,7 @@ import select
 import socket
 import subprocess
 import time
+from concurrent.futures import ThreadPoolExecutor
 
 PORT = int(os.environ["PORT"])
 KEY = os.urandom(16).hex()
@@ -232,6 +233,41 @@ def play_a_long_evening():
     assert in_play == [str(LONG_EVENING + 1), "sealed", "0", "nobody", ("Why? " * 100).strip()]
 
 
+def paste_corrections(count, fill=str, stalled=0):
+    """The host corrects a round `count` times in one write. The first `stalled` players read none."""
+    host = sign_in()
+    names, players = seat_players()
+    host.send("ask Length of the bridge? = 4 km")
+    host.read_until("Dimension")
+    for player in players:
+        player.send(fill("5 km"))
+    for _ in players:
+        assert host.input.readline().endswith(" has answered.\n")
+
+    host.send("reveal")
+    readers = [host, *players[stalled:]]
+    for reader in readers:
+        reader.read_table()
+
+    # Each has seven lines of text and headings, and two tables of all the players.
+    def read_corrections(reader):
+        lines = (reader.input.readline() for _ in range(count * (7 + 2 * MAX_PLAYERS)))
+        return [line for line in lines if line.startswith("The true value")]
+
+    values = [f"{number + 1} km" for number in range(count)]
+    start = time.monotonic()
+    host.send("\n".join(f"correct 1 = {value}" for value in values))
+    with ThreadPoolExecutor(len(readers)) as pool:
+        for heard in pool.map(read_corrections, readers):
+            assert heard == [f"The true value is {value}.\n" for value in values]
+
+    # It takes a minute to drop someone who has stopped reading.
+    assert time.monotonic() - start < 50
+    for reader in readers:
+        reader.send("scores")
+        assert reader.read_table() == {name: (1, round(math.log10(count / 5), 3)) for name in names}
+
+
 def with_server(play):
     server = subprocess.Popen(
         [os.environ["PROGRAM"], "--listen", f"127.0.0.1:{PORT}"],
@@ -249,3 +285,6 @@ def with_server(play):
 
 with_server(play_at_the_limits)
 with_server(play_a_long_evening)
+with_server(lambda: paste_corrections(100))
+with_server(lambda: paste_corrections(100, stalled=1))
+with_server(lambda: paste_corrections(20, padded, stalled=1))

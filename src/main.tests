@@ -1,7 +1,7 @@
 // These tests run the real main on a simulated network and clock, so a wait takes no time and a
 // race can be repeated.
 import tasks
-import server/scenarios { checkpoint, close, send_sigterm, wait, write_bytes }
+import server/scenarios { checkpoint, close, send_sigterm, wait, write_bytes, write_bytes_until }
 
 const welcome = "Welcome to Estimation Duel. Type join NAME to play, or help.\n"
 
@@ -817,5 +817,73 @@ test "a connection that carries nothing for 12 hours is dropped" with scenarios 
     expect not is_closed("ann")
     wait(2m)
     expect is_closed("ann")
+  })
+}
+
+const long_question = "How far? ".repeat(110)
+
+// Each leaves the game as it found it, so its replies are the same however often it's typed.
+table Routine | lines: Text {
+  correct     | "correct 1 = 1 km\ncorrect 1 = 4 km\n"
+  strike      | "strike 1\nresults 1\nrestore 1\n"
+  ask         | "ask {long_question}= 1 m\nstatus\ncancel\n"
+  results     | "results 1\nrounds\n"
+}
+
+// Reveals a round with long lines, so that a short paste has long replies. Cy never reads again.
+fn with_long_round(scenario: fn()) {
+  with_server(() => {
+    _ = send("host", "host open sesame\nask {long_question}= 4 km\n")
+    for player in ["ann", "bo", "cy"] {
+      _ = send(player, "join {player}\n5 km{" s s^-1".repeat(140)}\n")
+    }
+
+    _ = (send("host", "reveal\ncorrect 1 = 4 km\n"), receive("ann"), receive("bo"))
+    scenario()
+  })
+}
+
+// Sends `lines`, reads nothing during the pause, and then reads `size` bytes.
+fn paste(connection: Str, lines: Str, pause: Duration, size: Int) -> Text {
+  first = write_bytes(connection, lines, 0s).bytes()
+  wait(pause)
+  rest = write_bytes_until(connection, "", 1s, reply => first.size + reply.bytes().size >= size)
+  (first + rest.bytes()).utf8_lossy()
+}
+
+type Routines = List<Routine> where 1 <= it.size <= 3
+type Megabytes = Int where 0 <= it <= 2
+type Seconds = Int where 0 <= it <= 15
+
+test "whatever is pasted, each reader gets what they would if it were typed line by line" (
+  routines: Routines,
+  host_megabytes: Megabytes,
+  ann_megabytes: Megabytes,
+  pauses: [Seconds; 3],
+) with scenarios {
+  with_long_round(() => {
+    lines = routines.map(routine => routine.lines).join("")
+    reply = lines.lines().map(line => send("host", "{line}\n")).join("")
+    news = receive("ann")
+    expect receive("bo") == news
+    guide = send("ann", "units\n")
+
+    // Ann's replies may come anywhere between the host's announcements.
+    times = 1 + (host_megabytes << 20) / reply.size
+    guides = (ann_megabytes << 20) / guide.size
+    turns: List<(Text, Text, Text, Int)> = [
+      ("host", lines.repeat(times), reply.repeat(times), 0),
+      ("ann", "units\n".repeat(guides), news.repeat(times), guides),
+      ("bo", "", news.repeat(times), 0),
+    ]
+
+    _ = tasks.map_index(turns.size, at => {
+      (connection, pasted, expected, count) = turns[at]
+      heard = paste(connection, pasted, 1s * pauses[at], expected.size + count * guide.size)
+      is_whole = heard.count(guide) == count and heard.replace(guide, "") == expected
+      expect is_whole
+    })
+
+    for (connection, _, _, _) in turns { expect table_in(send(connection, "scores\n")).size == 3 }
   })
 }

@@ -53,6 +53,7 @@ None.
 - A line has at most 1024 bytes with its ending, and has to be UTF-8 with no control characters but tabs. A last line with no ending is ignored.
 - Someone who hasn't joined sees nothing of the game. They're disconnected after two minutes, or for a wrong host key, a line that's too long or an HTTP request.
 - Each address (or IPv6 /48) gets 30 wrong host keys, and then one more every 2 seconds. While it's out of tries, even the right key is refused from it, so a host who shares a machine, a router or a tunnel with a guesser may have to wait. A host who's already signed in isn't affected.
-- A connection is dropped if it's 1 MiB behind, reads nothing that's waiting for a minute, or carries nothing for 12 hours. Replies to lines that arrive together count as a backlog, so with 200 players, a host who pastes some 50 corrections at once (or 3, if every answer fills its line) drops everyone, and they have to rejoin.
+- A connection is dropped if it's 128 MiB behind, reads nothing that's waiting for a minute, or carries nothing for 12 hours. That's some 7,000 corrections with 200 players, or 300 if every line is full, since a message also counts 16 bytes for each person that it goes to.
+- Pasted lines are obeyed in order, and other people's lines may come between them. A connection's next line waits while it's 64 MiB behind, or has over 1 MiB of its own replies to read. Nobody's line waits for anyone else to read.
 - The host's key has to be something that a line can carry, and not contain ` HTTP/1.` or begin or end with any kind of space. Otherwise the server may start, but nobody can sign in.
 - When the server is stopped by Ctrl-C or SIGTERM, everyone is sent the totals, and a round in play is never revealed.

@@ -52,7 +52,7 @@ Once the next question has its first answer, `rounds` shows this. The round in p
 The proofs start from a whole line and the connection that sent it, and end at the messages that are queued in reply. So for every rule below, these are only tested:
 - That a well-formed line is recognized as its command, and what number and units a text stands for.
 - The wording of a reply, how a number is written, and that a table is printed with all that was put in it.
-- That a queued message arrives, and that nobody is disconnected by mistake. A connection that falls too far behind is dropped, and a host who pastes many corrections at once can drop everyone (NOTES.md).
+- That a queued message arrives, and that nobody is disconnected by mistake. A connection that stops reading or falls too far behind is dropped (NOTES.md).
 
 **Secrecy**
 - An answer or a true value is sealed as soon as it's read, and only its dimension is left outside the seal. The compiler stops other code from looking inside, so no message can depend on anything else about it. Once a player's or the host's line has been read, nothing but its command has any effect. A line that can't be read gets one reply, to its sender alone.
@@ -95,12 +95,13 @@ The proofs start from a whole line and the connection that sent it, and end at t
 - Where it stops: who is closest is proved, but writing their names in alphabetical order, or counting them, is only tested. So are what the round in play shows in place of its secrets, the reply when there's nothing to list, and the refusal of `rounds 1` or of someone who hasn't joined.
 
 ## What's checked at run time
-This program's own indexes and arithmetic are proved not to fail, apart from the ranges of a cold temperature, a value's log, a converted value, a score, a total, and the counts of rounds and connections. Nor is it proved that nested parentheses fit the stack. Those are checked as it runs, and no input is known to break one. If one did, the server would stop.
+This program's own indexes and arithmetic are proved not to fail, apart from the ranges of a cold temperature, a value's log, a converted value, a score, a total, and the counts of rounds, connections and queued bytes. Nor is it proved that nested parentheses fit the stack. Those are checked as it runs, and no input is known to break one. If one did, the server would stop.
 
 ## What's only tested
 Besides what's named above:
 - The size and dimension of every unit and prefix, against published values.
 - Whole evenings against a plain model, and against a replay with the corrected values typed first and the struck rounds canceled.
 - Races to join, rejoin, strike a round, list the questions during a reveal, or answer as a round closes.
+- That a paste reaches everyone who's reading, in order, without waiting for anyone who isn't.
 - That a slow, silent, broken or flooding connection doesn't stop the game. Someone who opens hundreds of connections can stall it (NOTES.md).
 - The built server with 200 players, 500 connections and the longest lines, and how soon it answers after 100 rounds (test/evening.py).

@@ -7,6 +7,7 @@ import net
 import serving
 import sockets
 import server/config
+import ./backlogs { Backlog }
 import ./past_rounds { PastRound }
 import ./quantities
 import ./quiz { Quiz }
@@ -47,8 +48,10 @@ claim never uses PastRound.new except [Round.unseal]
 claim never uses Standings.add_round except [Quiz.reveal_round, Standings.of]
 
 // Every line and every message passes the event loop's claims on whose it is.
-claim never uses Room.hear except [server.Server.handle]
-claim never uses Conns.send except [server.Server.deliver]
+claim never uses server.Server.receive except [server.Server.handle]
+claim never uses Room.hear except [server.Server.hear_next_line]
+claim never uses Backlog.add except [server.Server.deliver]
+claim never uses Conns.send except [server.Server.flush]
 
 data Options is cli.Cli {
   listen: net.Address,  // where the host and the players connect, as HOST:PORT

@@ -702,7 +702,9 @@ test "a silent visitor is dropped, and a silent player isn't" with scenarios {
 test "a player who floods the server and never reads is dropped, and play goes on" with scenarios {
   with_whale_question(() => {
     _ = write_bytes("bo", "15 t\n{"units\n".repeat(2000)}", 0s)
-    expect send("ann", "100 t\n").contains("Bo left.")
+    expect send("ann", "100 t\n").contains("Your answer is sealed.")
+    wait(70s)
+    expect receive("ann") == "Bo left.\n"
     expect revealed_answers() == ["Ann 100 t 0.176 100 t", "Bo 15 t 1.000 15 t"]
   })
 }
@@ -885,5 +887,43 @@ test "whatever is pasted, each reader gets what they would if it were typed line
     })
 
     for (connection, _, _, _) in turns { expect table_in(send(connection, "scores\n")).size == 3 }
+  })
+}
+
+// Each has about 5 KB of replies in the long round.
+fn corrections(count: Int) -> Text { "correct 1 = 1 km\n".repeat(count) }
+
+test "a host who pastes and then stops reading, or leaves, holds nobody up" with scenarios {
+  with_long_round(() => {
+    _ = write_bytes("host", "{corrections(900)}strike 1\n", 0s)
+    if each(false, true) { close("host") }
+    heard = receive("ann")
+    expect heard.count("Round 1 corrected") == 900 and heard.contains("Round 1 is struck")
+  })
+}
+
+test "a player who's far behind can still answer, and change it" with scenarios {
+  with_long_round(() => {
+    _ = send("host", "ask Next? = 1 m\n{corrections(900)}")
+    _ = write_bytes("cy", "1 km\n10 m\n", 0s)
+    expect revealed_answers() == ["cy 10 m 1.000 10 m"]
+  })
+}
+
+test "someone who's far behind is sent it all before their goodbye" with scenarios {
+  with_long_round(() => {
+    _ = send("host", corrections(900))
+    reply = write_bytes("ann", "quit\n", 1s)
+    heard = reply.bytes().utf8_lossy()
+    expect heard.count("Round 1 corrected") == 900 and heard.ends_with("Goodbye.\n")
+    expect reply.is_closed()
+  })
+}
+
+test "a shutdown still sends a backlog, and then the totals" with scenarios {
+  with_long_round(() => {
+    _ = send("host", corrections(900))
+    (_, heard) = tasks.all(() => send_sigterm(), () => receive("ann"))
+    expect heard.count("Round 1 corrected") == 900 and heard.ends_with("Good night.\n")
   })
 }

@@ -5,6 +5,7 @@ import net
 import streams { LineReader }
 import tasks
 import server/auth_throttle
+import ./backlogs { Backlog }
 import ./room { ClientId, Room }
 
 const max_line_bytes = 1024
@@ -13,21 +14,35 @@ const max_line_bytes = 1024
 const time_to_join = 2m
 const check_interval = 10s
 
+// Once a client's lines have made this much text, it's written and the others get their turns.
+const max_turn_bytes = 64 << 10
+
 const limits = conns.Limits {
-  max_unsent_bytes: 1 << 20,
+  // These are copied for each connection, so the rest wait in backlogs.
+  max_unsent_bytes: 64 << 10,
   max_connections: 500,
   idle_timeout: 12h,  // A player may only listen, and there may be a long break for dinner.
   write_timeout: 60s,
 }
 
-type Client { reader: LineReader, connected_at: MonotonicTime }
+type Client {
+  reader: LineReader,
+  connected_at: MonotonicTime,
+  unread: List<u8> = [],
+  needs_turn: Bool = false,  // It has sent something, or has ended, and that isn't all dealt with.
+  has_ended: Bool = false,
+}
 
 type Server {
   connections: Conns<ClientId>,
-  clients: Map<ClientId, Client> = Map(),  // Those that are still being listened to.
+  clients: Map<ClientId, Client> = Map(),    // Those that are still being listened to.
+  backlogs: Map<ClientId, Backlog> = Map(),  // Theirs, and any that are still being sent.
   accepted_count: Int = 0,
+  turn_bytes: i128 = 0,  // How much text the room has made since the latest turn began.
   room: Room,
 }
+  claim every client, backlog in @backlogs { backlog.client == client }
+  claim every client, _ in @clients { @backlogs.has(client) }
 
 // Serves clients until the task is canceled.
 pub fn serve(listener: net.Conn, take room: Room) {
@@ -35,8 +50,11 @@ pub fn serve(listener: net.Conn, take room: Room) {
 
   var server = Server { connections: Conns<ClientId>.new(limits), room }
   while not tasks.is_canceled() {
-    tasks.limit_waits(check_interval, () => server.connections.wait_and_accept([listener.id()]))
+    is_busy = server.clients.any((client, _) => server.can_take_turn(client))
+    patience = if is_busy { 0s } else { check_interval }
+    tasks.limit_waits(patience, () => server.connections.wait_and_accept([listener.id()]))
     while server.connections.next() is some(event) { server.handle(take event) }
+    for client in server.clients.keys() { server.take_turn(client) }
     server.dismiss_lingerers()
   }
 
@@ -49,20 +67,25 @@ fn Server.shut_down(edit self) {
   @deliver()
   while not @connections.is_empty() and not tasks.is_canceled() {
     @connections.wait()
-    while @connections.next() is not none {}
+    while @connections.next() is some(event) {
+      if event is :writable(client) { @flush(client) }
+    }
   }
 }
 
 fn Server.handle(edit self, take event: conns.Event<ClientId>) {
-  // A line is only ever taken as coming from the connection that has just sent something.
-  claim before Room.hear(_, sender, _) { old event is :data(client, _) and sender == client }
+  // Bytes are only ever taken as coming from the connection that has just sent them.
+  claim before Server.receive(_, sender, _) { old event is :data(client, _) and sender == client }
 
   match take event {
     :accepted(socket, _) => @accept(take socket)
     :data(client, bytes) => @receive(client, bytes)
-    // An unfinished last line is dropped, since it may have been cut off partway.
-    :read_closed(client) | :closed(client, _) => @disconnect(client)
-    :writable(_) => {}
+    :read_closed(client) => @end_input(client)
+    :closed(client, _) => {
+      @flush(client)
+      @end_input(client)
+    }
+    :writable(client) => @flush(client)
   }
 
   @deliver()
@@ -78,6 +101,7 @@ fn Server.accept(edit self, take socket: net.Conn) {
     connected_at: Clock.monotonic(),
   }
 
+  @backlogs[client] = Backlog.new(client)
   @room.enter(client, source)
 }
 
@@ -88,19 +112,61 @@ fn guessing_source(socket: net.Conn) -> auth_throttle.Source {
   auth_throttle.from_request(peer, limits_unknown: true)
 }
 
-fn Server.receive(edit self, client: ClientId, take bytes: List<u8>) {
-  var unread = bytes
-  loop {
-    edit sender = @clients.get(client) else return
-    has_line = sender.reader.next_from_buffer(edit unread, ended: false) catch _ {
-      @room.refuse_long_line(client, max_line_bytes)
-      @deliver()
-      continue
+// Nothing more is read from a client until all of this has been heard.
+fn Server.receive(edit self, client: ClientId, bytes: [u8]) {
+  // No other connection's input changes.
+  claim before Server.take_turn(server, sender) {
+    sender == client and every other: ClientId {
+      other == client or server.clients.get(other)?.unread == (old @clients).get(other)?.unread
     }
+  }
 
-    if not has_line { return }
-    @room.hear(client, sender.reader.line())
+  edit sender = @clients.get(client) else return
+  sender.unread.extend(bytes)
+  sender.needs_turn = true
+  @connections.pause(client, true)
+  @take_turn(client)
+}
+
+// The lines that have already arrived are still heard.
+fn Server.end_input(edit self, client: ClientId) {
+  edit sender = @clients.get(client) else return
+  sender.has_ended = true
+  sender.needs_turn = true
+  @take_turn(client)
+}
+
+fn Server.can_take_turn(self, client: ClientId) -> Bool {
+  @clients.get(client)?.needs_turn == true and not @backlogs[client].holds_lines()
+}
+
+fn Server.take_turn(edit self, client: ClientId) {
+  @turn_bytes = 0
+  while @turn_bytes < max_turn_bytes and @can_take_turn(client) {
+    @hear_next_line(client)
     @deliver()
+  }
+}
+
+fn Server.hear_next_line(edit self, client: ClientId) {
+  proved require @clients.has(client)
+
+  // A line is only ever taken as coming from the connection whose turn it is.
+  claim before Room.hear(_, sender, _) { sender == client }
+
+  edit sender = @clients[client]
+  has_line = sender.reader.next_from_buffer(edit sender.unread, ended: false) catch _ {
+    return @room.refuse_long_line(client, max_line_bytes)
+  }
+
+  if has_line {
+    @room.hear(client, sender.reader.line())
+  } else if sender.has_ended {
+    // An unfinished last line is dropped, since it may have been cut off partway.
+    @disconnect(client)
+  } else {
+    sender.needs_turn = false
+    @connections.pause(client, false)
   }
 }
 
@@ -116,29 +182,51 @@ fn Server.dismiss_lingerers(edit self) {
 }
 
 fn Server.deliver(edit self) {
-  // A connection is only sent the room's messages, and only those that are addressed to it.
-  claim before Conns<ClientId>.send(_, client, bytes) {
-    last Room.next_message returned some(message)
-      and message.to.has(client)
-      and bytes == message.text
+  // Only the room's messages go into a backlog.
+  claim before Backlog.add(_, added) {
+    last Room.next_message returned some(message) and identical(added.value, message)
   }
 
-  while @room.next_message() is some(message) {
+  while @room.next_message() is some(next) {
+    message = Frozen.of(next)
+    @turn_bytes += message.text.size
     for client in message.to {
+      if not @clients.has(client) { continue }
+      @backlogs[client].add(message)
+
       // A client that's this far behind is dropped, so that it never sees a game with gaps in it.
-      if @connections.send(client, message.text) is :full {
-        @connections.abort(client)
-        @disconnect(client)
-      } else if message.is_last {
-        @disconnect(client)
-      }
+      is_dropped = @backlogs[client].is_too_long()
+      if is_dropped { @connections.abort(client) }
+      if is_dropped or message.is_last { @disconnect(client) } else { @flush(client) }
     }
   }
 }
 
-// What's waiting to be written is still sent. It's harmless to call this twice.
+// Passes on as much of a backlog as its connection will take. A closed one takes it all.
+fn Server.flush(edit self, client: ClientId) {
+  // A connection is only sent the messages in its own backlog, which are addressed to it.
+  claim before Conns<ClientId>.send(_, receiver, bytes) {
+    receiver == client and any message in (old @backlogs)[client].messages.items() {
+      message.to.has(client) and bytes == message.text
+    }
+  }
+
+  edit backlog = @backlogs.get(client) else return
+  while backlog.messages.first() is some(message) {
+    if @connections.send(client, message.text) is :full { return }
+    backlog.remove_first()
+  }
+
+  if not @clients.has(client) {
+    _ = @backlogs.swap_remove(client)
+    @connections.close(client)
+  }
+}
+
+// The connection is closed once its backlog has been sent.
 fn Server.disconnect(edit self, client: ClientId) {
-  @connections.close(client)
   _ = @clients.swap_remove(client)
   @room.leave(client)
+  @connections.pause(client, false)
+  @flush(client)
 }

@@ -114,7 +114,6 @@ def survive_abuse(host, players):
     player.read_until("Dimension: length")
 
     deaf.send("scores\n" * 9000)
-    assert player.read_until("000")[-1].endswith(" left.")
 
     noisy.send("1 " + "(" * 510 + "m" + ")" * 510)
     noisy.read_until("Your answer is sealed")
@@ -130,6 +129,10 @@ def survive_abuse(host, players):
     host.send("reveal")
     player.read_until("  Player")
     assert player.read_until("  002")[0].split()[1:4] == ["8849", "m", "0.000"]
+
+    # The flood has waited for its sender, who gets it all, as well as the reveal's totals.
+    for _ in range(9000 + 1):
+        deaf.read_until("Totals")
 
 
 def sign_in():
@@ -233,8 +236,7 @@ def play_a_long_evening():
     assert in_play == [str(LONG_EVENING + 1), "sealed", "0", "nobody", ("Why? " * 100).strip()]
 
 
-def paste_corrections(count, fill=str, stalled=0):
-    """The host corrects a round `count` times in one write. The first `stalled` players read none."""
+def reveal_the_bridge(fill):
     host = sign_in()
     names, players = seat_players()
     host.send("ask Length of the bridge? = 4 km")
@@ -245,6 +247,12 @@ def paste_corrections(count, fill=str, stalled=0):
         assert host.input.readline().endswith(" has answered.\n")
 
     host.send("reveal")
+    return host, names, players
+
+
+def paste_corrections(count, fill=str, stalled=0):
+    """The host corrects a round `count` times in one write. The first `stalled` players read none."""
+    host, names, players = reveal_the_bridge(fill)
     readers = [host, *players[stalled:]]
     for reader in readers:
         reader.read_table()
@@ -268,6 +276,18 @@ def paste_corrections(count, fill=str, stalled=0):
         assert reader.read_table() == {name: (1, round(math.log10(count / 5), 3)) for name in names}
 
 
+def outrun_the_stalled():
+    """The host reads a paste of some 160 MB, and those who don't are dropped before its end."""
+    host, _, players = reveal_the_bridge(padded)
+    host.read_table()
+    start = time.monotonic()
+    host.send("correct 1 = 1 km\n" * 800 + "strike 1")
+    heard = host.read_until("Round 1 is struck")
+    assert sum(line.startswith("Round 1 corrected") for line in heard) == 800
+    assert sum(line.endswith(" left.") for line in heard) == len(players)
+    assert time.monotonic() - start < 50
+
+
 def with_server(play):
     server = subprocess.Popen(
         [os.environ["PROGRAM"], "--listen", f"127.0.0.1:{PORT}"],
@@ -288,3 +308,4 @@ with_server(play_a_long_evening)
 with_server(lambda: paste_corrections(100))
 with_server(lambda: paste_corrections(100, stalled=1))
 with_server(lambda: paste_corrections(20, padded, stalled=1))
+with_server(outrun_the_stalled)

@@ -1,0 +1,52 @@
+// The messages that one connection has yet to be sent. An announcement is kept just once, however
+// many backlogs it's in, so each reader can go at their own pace and nobody waits for the slowest.
+import ./room { ClientId, Message }
+
+// A connection that's further behind than this is dropped. A message's size is in bytes of memory.
+const max_size = 128 << 20
+
+// Replies aren't shared, so each connection may only have this much of them.
+const max_reply_size = 1 << 20
+
+pub type Backlog {
+  pub readonly client: ClientId,
+  pub readonly messages: Deque<Frozen<Message>> = Deque(),
+  size: i128 = 0,
+  reply_size: i128 = 0,
+}
+  claim every message in @messages.items() { message.to.has(@client) }
+  claim @size == @messages.items().sum(message => size_of(message.value))
+  claim @reply_size == @messages.items().sum(message => reply_size_of(message.value))
+
+// Each addressee takes up a place in `to` and one in a backlog, which can outweigh a short text.
+fn size_of(message: Message) -> Int { message.text.size + 16 * message.to.size }
+
+fn reply_size_of(message: Message) -> Int {
+  if message.to.size == 1 { size_of(message) } else { 0 }
+}
+
+pub fn Backlog.new(client: ClientId) -> Backlog { Backlog { client } }
+
+pub fn Backlog.add(edit self, take message: Frozen<Message>) {
+  proved require message.to.has(@client)
+  claim identical(@messages.items(), old @messages.items() + [old message])
+
+  @size += size_of(message.value)
+  @reply_size += reply_size_of(message.value)
+  @messages.push_back(message)
+}
+
+pub fn Backlog.remove_first(edit self) {
+  proved require not @messages.is_empty()
+  claim identical(@messages.items(), (old @messages.items())[1..])
+
+  message = @messages.remove(0)
+  @size -= size_of(message.value)
+  @reply_size -= reply_size_of(message.value)
+}
+
+// Whether this connection's next line has to wait until it has read more. So a paste is slowed to
+// its sender's pace long before it could get them dropped, or anyone who reads about as fast.
+pub fn Backlog.holds_lines(self) -> Bool { @reply_size > max_reply_size or @size > max_size / 2 }
+
+pub fn Backlog.is_too_long(self) -> Bool { @size > max_size }

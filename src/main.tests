@@ -106,6 +106,48 @@ test "a true value in degrees of temperature doesn't start a round about an angl
   })
 }
 
+const after_degree = "Refused: a degree followed by another unit has several meanings, "
+  + "so type the angle alone, or °C or °F by itself.\n"
+
+test "a compass letter isn't read as a unit, in a question, an answer or a correction"
+    with scenarios {
+  with_server(() => {
+    _ = (send("host", "host open sesame\n"), send("ann", "join Ann\n"))
+    for truth in ["51.5° N", "74° W", "20 degrees (C)", "300 degrees (K)", "3 degree days"] {
+      expect send_quietly("host", "ask Latitude of London? = {truth}") == after_degree
+    }
+
+    expect send("ann", "status\n") == "Waiting for the host to ask round 1.\n"
+    _ = (send("host", "ask Latitude of London? = 51.5°\n"), send("ann", "51°\n"))
+    expect send_quietly("ann", "52 deg N") == after_degree
+    expect revealed_answers() == ["Ann 51 ° 0.004 51°"]
+
+    results = send_quietly("ann", "results 1")
+    expect send_quietly("host", "correct 1 = 51.5° N") == after_degree
+    expect send_quietly("ann", "results 1") == results
+  })
+}
+
+test "a degree may still be a temperature, or be divided, raised or multiplied" with scenarios {
+  with_server(() => {
+    _ = send("host", "host open sesame\n")
+    rounds: List<(Text, Text)> = [
+      ("20 ° C", "temperature (K)"),
+      ("68 degrees F", "temperature (K)"),
+      ("20 degrees Celsius", "temperature (K)"),
+      ("15 degrees per hour", "time^-1 angle (s^-1 rad)"),
+      ("5 deg/s", "time^-1 angle (s^-1 rad)"),
+      ("5 deg^2", "angle^2 (rad^2)"),
+      ("5 N m/deg", "mass length^2 time^-2 angle^-1 (kg m^2 s^-2 rad^-1)"),
+      ("5 deg*N", "mass length time^-2 angle (kg m s^-2 rad)"),
+    ]
+
+    for (truth, dimension) in rounds {
+      expect send("host", "ask How much? = {truth}\ncancel\n").contains("Dimension: {dimension}.")
+    }
+  })
+}
+
 test "only the host runs a round, and only players answer" with scenarios {
   with_whale_question(() => {
     _ = receive("visitor")

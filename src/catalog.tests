@@ -168,3 +168,29 @@ test "a name of two words means the same with a space as with a hyphen" {
       == units.parse(place.replace("#", name))
   }
 }
+
+fn refusal_of(text: Str) -> Text {
+  _ = units.parse(text) catch refusal { return "{refusal}" }
+  "accepted"
+}
+
+test "a degree is only ever combined with another unit by a sign" (choice: u16) {
+  spelled = by_symbol.keys() + by_name.keys().map(name => name.replace("-", " "))
+  other = spelled[Int(choice) % spelled.size]
+  degree = each("°", "deg", "degree", "Degrees")
+  for gap in [" #", "  #", "(#)", " ( (#))", " square #", " (cubic #)"] {
+    for place in ["#", "kg #", "kg*#", "m/#", "m/(#)", "(#)^2", "square #", "#/s"] {
+      text = place.replace("#", degree + gap.replace("#", other))
+      expect refusal_of(text).ends_with("meanings, so type the angle alone, or °C or °F by itself")
+    }
+  }
+
+  measured = units.parse(other).dimension
+  for product in ["{degree}*{other}", "{degree} · ({other})", "{degree}^1 {other}"] {
+    expect units.parse(product).dimension == angle + measured
+  }
+
+  for quotient in ["{degree}/{other}", "{degree} per {other}", "{degree} (/{other})"] {
+    expect units.parse(quotient).dimension == angle - measured
+  }
+}

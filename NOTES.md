@@ -42,7 +42,8 @@ None.
 - A value of zero or less is refused, since it has no logarithm. °C and °F are scored as kelvin, and so may be negative. They always mean a temperature, and never a difference of two.
 - A value with no unit is a pure number. Angle is a dimension of its own, so `30` isn't an angle and rad/s isn't Hz.
 - Unit symbols are case-sensitive, and names aren't. A year is 365.25 days, and a month is a twelfth of that.
-- Text with several readings is refused: ton, gallon, pint, fl oz, calorie, `J/kg K`, `degrees K`, a number with a comma, and °C or °F (or `deg C`) beside another unit.
+- Text with several readings is refused: ton, gallon, pint, fl oz, calorie, `J/kg K`, `K degrees`, a number with a comma, and °C or °F (or `deg C`) beside another unit.
+- So is a degree (`°`, `deg`, `degree` or `degrees`) that's followed by another unit, with only spaces or opening brackets between them, as in `51.5° N`, `51.5°N` or `20 degrees (C)`. The refusal says to type the angle alone, or °C or °F by itself. `20 degrees C` is still a temperature, and a degree may be divided, raised to a power, or multiplied with a sign. `33.9° S` is refused because S isn't a unit.
 - A name of two words is one unit, so `per watt hour` divides by a watt-hour. A pound is always a mass, so `pounds per square inch` isn't psi.
 - A number has to fit a 64-bit float, and so does a temperature's distance from absolute zero. A unit's exponents have to be whole and within ±1000, both before and after units cancel, and its size within 1e±1000 of the SI base units.
 - A name is one word of at most 30 visible characters, and case doesn't make it a different name. It's kept for the evening, so someone who loses their code has to join under another.

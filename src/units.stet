@@ -16,6 +16,7 @@ const one = Unit { log_size: 0, dimension: dimensions.number }
 pub type BadUnit =
   | unknown(word: Text)
   | several_meanings(word: Text, choices: Text)
+  | unit_after_degree
   | product_after_division
   | malformed
   | out_of_range
@@ -25,6 +26,8 @@ pub BadUnit is Shown {
     match self {
       :unknown(word) => "\"{word}\" isn't a known unit; for a list, type: units"
       :several_meanings(word, choices) => "\"{word}\" has several meanings, so type {choices}"
+      :unit_after_degree => "a degree followed by another unit has several meanings, "
+        + "so type the angle alone, or °C or °F by itself"
       :product_after_division => "a/b c can be read in two ways, so type a/(b c) or a c/b"
       :malformed => "those units can't be read; they should look like km/h, kg m^2 or J/(kg K)"
       :out_of_range => "those units have too large a power"
@@ -38,6 +41,7 @@ pub fn parse(text: Str) -> Unit {
 
   var tokens = tokenize(unicode.nfc(text))
   if tokens.is_empty() { return one }
+  if has_unit_after_degree(copy tokens) { fail BadUnit.unit_after_degree }
   unit = read_expression(edit tokens).unit
   if not tokens.is_empty() { fail BadUnit.malformed }
   checked(unit)
@@ -81,6 +85,38 @@ fn tokenize(text: Str) -> Deque<Token> {
 }
 
 fn is_letter(char: Char) -> Bool { unicode.is_letter(char) or char == '°' }
+
+// As in "° N" or "degrees (C)", that's more likely a compass point or a scale than a product.
+fn has_unit_after_degree(take tokens: Deque<Token>) -> Bool {
+  while tokens.pop_front() is some(token) {
+    :word(word) = token else continue
+    if is_degree(word) {
+      while tokens.first() is some(:open | :power_of_next(_)) { _ = tokens.pop_front() }
+      if starts_with_name(tokens) { return true }
+    } else if not is_name(word) and joins_degree_and_name(word) {
+      return true
+    }
+  }
+
+  false
+}
+
+fn is_degree(word: Str) -> Bool { catalog.degree_words.has(word.lower_ascii()) }
+
+// With no space, as in "°N", the two are one word.
+fn joins_degree_and_name(word: Str) -> Bool {
+  catalog.degree_words.any(degree => word.strip_prefix(degree) is some(rest) and is_name(rest))
+}
+
+fn starts_with_name(tokens: Deque<Token>) -> Bool {
+  some(:word(word)) = tokens.first() else return false
+  is_name(word) or (tokens.get(1) is some(:word(next)) and is_name("{word} {next}"))
+}
+
+// A name with several meanings counts too.
+fn is_name(name: Str) -> Bool {
+  (look_up(name) catch _ { return true }) is not none
+}
 
 // Consumes the next token if it's `token`.
 fn skip(edit tokens: Deque<Token>, token: Token) -> Bool {

@@ -120,8 +120,15 @@ test "a degree of temperature is never read as an angle" {
 }
 
 test "a degree that isn't part of a temperature is an angle" {
-  expect parse(each("deg", "degrees/K", "K*deg", "kg degrees", "° s")).dimension.angle == 1
+  expect parse(each("deg", "degrees/K", "K*deg", "kg degrees", "°*s")).dimension.angle == 1
 }
+
+expect parse(
+  each("°N", "degW", "°K", "deg deg", "deg C/km", "degrees (Celsius)", "° us gallons", "deg tons")
+) fails :unit_after_degree
+
+expect parse(each("(deg) N", "deg² N", "N deg")).dimension.angle > 0
+expect parse("° S") fails :unknown("S")
 
 type Powers = List<i16> where it.size <= 8
 

@@ -148,6 +148,30 @@ test "a degree may still be a temperature, or be divided, raised or multiplied" 
   })
 }
 
+const kelvin_note = "°C and °F mean a temperature, scored in kelvin. Give a difference in K.\n"
+
+test "a round about temperature says how to give a difference, whatever its units" with scenarios {
+  with_server(() => {
+    _ = (send("host", "host open sesame\n"), send("ann", "join Ann\n"), receive("host"))
+    question =
+      "Round 1: Warming since 1850?\nDimension: temperature (K). Any units will do.\n" + kelvin_note
+
+    expect send("host", "ask Warming since 1850? = 1.2 °C\n") == "\n{question}"
+    expect receive("ann") == "\n{question}"
+    expect send("ann", "status\n") == question
+    expect send("bo", "join Bo\n").ends_with(question)
+
+    _ = (send("host", "cancel\n"), receive("ann"))
+    expect send("host", "ask Warming since 1850? = 1.2 K\n") == "\n{question}"
+    expect receive("ann") == "\n{question}"
+    _ = (send("ann", "12 K\n"), send("bo", "1.2 K\n"))
+    expect revealed_answers() == ["Bo 1.2 K 0.000 1.2 K", "Ann 12 K 1.000 12 K"]
+
+    reply = send("host", "ask How much? = {each("6.5 K/km", "150 t")}\n")
+    expect reply.ends_with("Any units will do.\n")
+  })
+}
+
 test "only the host runs a round, and only players answer" with scenarios {
   with_whale_question(() => {
     _ = receive("visitor")

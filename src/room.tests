@@ -24,12 +24,12 @@ fn Room.take_messages(edit self) -> List<Message> {
 type Sender = Int where 0 <= it <= 3
 type Figures = Int where 1 <= it <= 1_000_000
 type Exponent = Int where -300 <= it <= 300
-type Kind = mass | length
+type Kind = mass | length | temperature
 
-table Measure | mass: Str | length: Str {
-  small       | "mg"      | "in"
-  base        | "kg"      | "m"
-  large       | "tonnes"  | "light years"
+table Measure | mass: Str | length: Str   | temperature: Str {
+  small       | "mg"      | "in"          | "°F"
+  base        | "kg"      | "m"           | "K"
+  large       | "tonnes"  | "light years" | "degrees Celsius"
 }
 
 data Value { figures: Figures, exponent: Exponent, measure: Measure }
@@ -39,7 +39,13 @@ data Secret { kind: Kind, values: [Value; 2] }
 
 fn Secret.typed(self, world: Int) -> Text {
   Value { figures, exponent, measure } = @values[world]
-  "{figures}e{exponent} {if @kind is :mass { measure.mass } else { measure.length }}"
+  unit = match @kind {
+    :mass => measure.mass
+    :length => measure.length
+    :temperature => measure.temperature
+  }
+
+  "{figures}e{exponent} {unit}"
 }
 
 type Word = close | cancel | status | scores | rounds | help
@@ -72,6 +78,24 @@ test "until the reveal, everyone is sent the same whatever the values are" (
   one.end_evening()
   other.end_evening()
   expect one.take_messages() == other.take_messages()
+}
+
+const kelvin_note = "°C and °F mean a temperature, scored in kelvin. Give a difference in K."
+
+test "wherever a dimension is shown, a note on differences follows just if it's temperature" (
+  truth: Secret,
+  steps: List<(Sender, Step)>,
+) {
+  var room = full_room()
+  room.take_step(host, :ask(truth), 0)
+  for (sender, step) in steps { room.take_step(ClientId(sender), step, 0) }
+  room.hear(ClientId(3), each("join Cy", "host key", "rejoin Bo {room.seats["bo"].code}"))
+  for message in room.take_messages() {
+    lines = message.text.lines()
+    for at, line in lines {
+      expect line.starts_with("Dimension: temperature (K).") == (lines.get(at + 1) == kelvin_note)
+    }
+  }
 }
 
 type RoundNumber = Int where 0 <= it <= 3

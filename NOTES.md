@@ -40,6 +40,7 @@ None.
 - Scores are kept to a millionth and shown to a thousandth, and so are charges. So a total can differ from the sum of a card's lines, by up to half a thousandth for each figure.
 - Converted answers have six significant figures, and at most nine decimal places in °C or °F.
 - A value of zero or less is refused, since it has no logarithm. °C and °F are scored as kelvin, and so may be negative. They always mean a temperature, and never a difference of two.
+- In every round whose dimension is temperature, whatever units the host typed, the `Dimension:` line is always followed by `°C and °F mean a temperature, scored in kelvin. Give a difference in K.`
 - A value with no unit is a pure number. Angle is a dimension of its own, so `30` isn't an angle and rad/s isn't Hz.
 - Unit symbols are case-sensitive, and names aren't. A year is 365.25 days, and a month is a twelfth of that.
 - Text with several readings is refused: ton, gallon, pint, fl oz, calorie, `J/kg K`, `K degrees`, a number with a comma, and °C or °F (or `deg C`) beside another unit.

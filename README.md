@@ -41,6 +41,8 @@ Values look like `0.3 km`, `93 million miles`, `9.8 m/s^2`, `4 kJ/(kg K)`, `8000
       1  Bo           1  0.121
       2  Ann          1  0.301
 
+°C and °F always mean a temperature, and are scored in kelvin, so `1.2 °C` is 274.35 K. The server can't tell when a difference is meant, so the host and the players have to give one in K. Every round about temperature says so.
+
 Once the next question has its first answer, `rounds` shows this. The round in play keeps its secrets until the reveal, even from the host.
 
     Questions so far:

@@ -1,6 +1,7 @@
 // The longer texts that the room sends. None ends with a line break.
 import unicode
 import ./catalog
+import ./dimensions
 import ./past_rounds { Outcome, PastRound }
 import ./quiz { Quiz }
 import ./rounds { Round }
@@ -58,6 +59,8 @@ fn describe_units() -> Text {
   text + unit_notes
 }
 
+const temperature_note = "°C and °F mean a temperature, scored in kelvin. Give a difference in K."
+
 // The true value's units would hint at its size, so this only gives their dimension.
 pub fn status(quiz: Quiz) -> Text {
   round = quiz.round else return "Waiting for the host to ask round {quiz.round_number()}."
@@ -70,7 +73,9 @@ pub fn status(quiz: Quiz) -> Text {
     "Any units will do."
   }
 
-  "Round {quiz.round_number()}: {round.question}\nDimension: {round.dimension.describe()}. {progress}"
+  heading = "Round {quiz.round_number()}: {round.question}"
+  note = if round.dimension == dimensions.temperature { "\n{temperature_note}" } else { "" }
+  "{heading}\nDimension: {round.dimension.describe()}. {progress}{note}"
 }
 
 pub fn strike(round_number: Int) -> Text { "Round {round_number} is struck, and doesn't count." }

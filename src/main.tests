@@ -659,6 +659,29 @@ test "a name has to be free and visible" with scenarios {
   })
 }
 
+test "a Turkish name is the same name in any case" with scenarios {
+  with_server(() => {
+    _ = send("host", "host open sesame\n")
+    rejoin = join_for_code("laptop", "İpek")
+    _ = (send("host", "ask Length of a metre rule? = 1 m\n"), send("laptop", "2 m\n"))
+    _ = (send("host", "reveal\n"), receive("phone"), receive("other"))
+    for name in ["ipek", "IPEK"] {
+      expect squeezed(send("host", "card {name}\n"))
+        == ["Card for İpek:", "Round Score", "1 0.301", "Total 0.301"]
+    }
+
+    expect send("phone", "join ipek\n").starts_with("Refused: that name is taken")
+    expect send("phone", rejoin.replace("İpek", "ipek")).starts_with("Welcome back, İpek.")
+
+    expect send("isik", "join Işık\n").contains("Hello, Işık.")
+    for name in ["IŞIK", "ışık"] {
+      expect send("other", "join {name}\n").starts_with("Refused: that name is taken")
+    }
+
+    expect send("other", "join Isik\n").starts_with("Hello, Isik.")
+  })
+}
+
 test "of those who ask for a name at once, just one gets it" with scenarios {
   with_server(() => {
     replies = simulate(only: [], () => tasks.map_index(3, i => send("client-{i}", "join Ann\n")))

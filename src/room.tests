@@ -333,3 +333,47 @@ test "no character that draws nothing makes a second Ann" {
     expect not room.is_in(ClientId(3))
   }
 }
+
+// Each is one letter, with the ways to type it. The dot of İ may be a character of its own.
+table Letter  | forms: Str {
+  i           | "i I İ ı I\u{307} i\u{307}"
+  i_acute     | "í Í i\u{301} ı\u{301} İ\u{301}"
+  i_dot_below | "ị Ị ı\u{323} İ\u{323}"
+  s           | "s S"
+  s_cedilla   | "ş Ş S\u{327}"
+  z           | "z Z"
+  z_dot       | "ż Ż z\u{307}"
+}
+
+type Spelling = List<(Letter, u8)> where 1 <= it.size <= 3
+
+fn spell(spelling: Spelling, shift: Int) -> Text {
+  spelling
+    .map(((letter, form)) => {
+      forms = letter.forms.words().list()
+      forms[(Int(form) + shift) % forms.size]
+    })
+    .join("")
+}
+
+test "a name finds a player just if it has their letters, however they're typed" (
+  name: Spelling,
+  other: Spelling,
+) {
+  typed = each(name, other)
+  is_same = typed.map(pair => pair.0) == name.map(pair => pair.0)
+  (first, second) = (spell(name, 0), spell(typed, each(0..6)))
+  var room = full_room()
+  room.hear(ClientId(3), "join {first}")
+  code = room.seats.values().last()?.code else panic("they have a seat")
+  room.hear(host, "ask How far? = 1 m")
+  room.hear(ClientId(3), "2 m")
+  room.hear(host, "reveal")
+  expect room.reply_to("card {second}").starts_with("Card for {first}:") == is_same
+
+  for number in [4, 5] { room.enter(ClientId(number), auth_throttle.unlimited()) }
+  room.hear(ClientId(4), "join {second}")
+  expect room.is_in(ClientId(4)) != is_same
+  room.hear(ClientId(5), "rejoin {second} {code}")
+  expect room.is_in(ClientId(5)) == is_same
+}

@@ -31,7 +31,7 @@ None.
 - A card has a line for each revealed round, and then the total. It's refused for a name that isn't in the table, and the host has none.
 - `rounds` is for the host and the players, at any point, and is refused with anything after it. With nothing to list, the reply is `No questions so far.`
 - The round in play is listed with its number, its count of answers and its question, with `sealed` as its true value and its closest, and no score, even for the host. Its closest is `nobody` until someone answers.
-- In that list, best scores that show the same are a tie. Two or three tied players are named in alphabetical order, whatever their case or accents, and more are counted. A letter such as Ł, Đ or Ø comes after Z. A struck round's closest is `struck`, even if nobody answered, and any other unanswered round's is `nobody`. Neither has a score.
+- In that list, best scores that show the same are a tie. Two or three tied players are named in alphabetical order, whatever their case or accents, and more are counted. A letter such as Ł, Đ or Ø comes after Z, and so does ı. A struck round's closest is `struck`, even if nobody answered, and any other unanswered round's is `nobody`. Neither has a score.
 - The host is whoever types the key that the server was started with. They know the true value, and so can't answer.
 - Only a question's dimension is announced. Its units would hint at the true value, so they're shown at the reveal.
 - Everyone is told when a player first answers, but not when they change it.

@@ -28,6 +28,8 @@ Everyone connects with a line client, such as `nc 127.0.0.1 9000`, and types:
 | Host or player | `card Bo` | Shows you what each round added to a total. A player's bare `card` shows their own |
 | Anyone | `status`, `scores`, `units`, `help`, `quit` | Shows the question, the totals, the units or the commands, or leaves |
 
+Case doesn't make a different name. A name doesn't say what language it's in, so `I`, `İ`, `ı` and `i` count as one letter, and `card ipek` finds İpek. Other accents do make a different name, so Isik isn't Işık. A name is always shown as it was first typed.
+
 Values look like `0.3 km`, `93 million miles`, `9.8 m/s^2`, `4 kJ/(kg K)`, `8000 square miles` or `-40 °F`. If Bo also joins and answers `250000 lbs`, the reveal is:
 
     Round 1 revealed: Mass of a blue whale?

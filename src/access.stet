@@ -14,9 +14,9 @@ spec fn Room.plays_as(self, client: ClientId, name: Str) -> Bool {
 spec fn Room.admits(self, command: Command, role: Role) -> Bool {
   match (command, role) {
     (:host(key), :host) => sha256.sha256(key) == @host_key_hash
-    (:join(name), :player(given)) => given == name and not @seats.has(unicode.name_key(name))
+    (:join(name), :player(given)) => given == name and not @seats.has(names.key(name))
     (:rejoin(name, code), :player(given)) =>
-      @seats.get(unicode.name_key(name)) is some(seat) and seat.code == code and seat.name == given
+      @seats.get(names.key(name)) is some(seat) and seat.code == code and seat.name == given
     else => false
   }
 }

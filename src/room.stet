@@ -7,6 +7,7 @@ import sha256
 import unicode
 import server/auth_throttle
 import ./commands { Command, HostCommand }
+import ./names
 import ./past_rounds { PastRound }
 import ./quiz { Quiz }
 import ./reports
@@ -30,15 +31,15 @@ data Seat { name: Text, code: Text }
 pub type Room {
   host_key_hash: [u8; 32],
   roles: Map<ClientId, Role> = Map(),
-  seats: Map<Text, Seat> = Map(),  // By the `name_key` of the name.
+  seats: Map<Text, Seat> = Map(),  // By the `names.key` of the name.
   quiz: Quiz,
   outbox: Deque<Message> = Deque(),
 }
   // Each player has a seat, so nobody can join under their name, in any case of letters.
-  claim every key, seat in @seats { key == unicode.name_key(seat.name) }
+  claim every key, seat in @seats { key == names.key(seat.name) }
   claim every _, role in @roles {
     if role is :player(name) {
-      @seats.get(unicode.name_key(name)) is some(seat) and seat.name == name
+      @seats.get(names.key(name)) is some(seat) and seat.name == name
     }
   }
   // No two connections play under one name.
@@ -260,14 +261,14 @@ fn Room.card_holder(self, client: ClientId, name: Text?) -> Text {
   claim if succeeds { @quiz.standings.has_row_for(result) }
   claim if succeeds {
     if name is some(typed) {
-      unicode.name_key(result) == unicode.name_key(typed)
+      names.key(result) == names.key(typed)
     } else {
       @plays_as(client, result)
     }
   }
 
   player = if name is some(typed) {
-    @seats.get(unicode.name_key(typed))?.name else fail Refusal.not_in_table
+    @seats.get(names.key(typed))?.name else fail Refusal.not_in_table
   } else {
     some(:player(own)) = @roles.get(client) else fail Refusal.host_card
     own
@@ -363,19 +364,19 @@ fn Room.join(edit self, client: ClientId, name: Str) {
   claim succeeds
     == (old @roles.get(client) is some(:visitor(_))
       and is_valid_name(name)
-      and not old @seats.has(unicode.name_key(name))
+      and not old @seats.has(names.key(name))
       and old @seats.size < max_players)
 
   // Its code can't be guessed.
   claim if succeeds {
     any Random.bytes(count) returned drawn {
-      count >= 16 and @seats.get(unicode.name_key(name))?.code == codec.hex(drawn)
+      count >= 16 and @seats.get(names.key(name))?.code == codec.hex(drawn)
     }
   }
 
   if @roles.get(client) is not some(:visitor(_)) { fail Refusal.already_in }
   if not is_valid_name(name) { fail Refusal.bad_name }
-  key = unicode.name_key(name)
+  key = names.key(name)
   if @seats.has(key) { fail Refusal.name_taken }
   if @seats.size >= max_players { fail Refusal.full }
 
@@ -393,13 +394,13 @@ fn Room.rejoin(edit self, client: ClientId, typed_name: Str, code: Str) {
 
   // The right code always gets its seat back.
   claim if not old @has_role(client)
-      and (old @seats).get(unicode.name_key(typed_name)) is some(seat)
+      and (old @seats).get(names.key(typed_name)) is some(seat)
       and seat.code == code {
     succeeds and @plays_as(client, seat.name)
   }
 
   if @is_in(client) { fail Refusal.already_in }
-  seat = @seats.get(unicode.name_key(typed_name)) else fail Refusal.wrong_code
+  seat = @seats.get(names.key(typed_name)) else fail Refusal.wrong_code
   if not sha256.constant_time_eq(code, seat.code) { fail Refusal.wrong_code }
 
   // The old connection may still look open, as when a laptop has gone to sleep.

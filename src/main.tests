@@ -172,6 +172,20 @@ test "a round about temperature says how to give a difference, whatever its unit
   })
 }
 
+test "pT and PT are teslas, and pt is a pint" with scenarios {
+  with_server(() => {
+    _ = (send("host", "host open sesame\n"), send("ann", "join Ann\n"), send("bo", "join Bo\n"))
+    _ = send("host", "ask Magnetic field of a heartbeat? = 0.05 nT\n")
+    expect send("ann", "1 nT\n50 pT\n").ends_with("Your new answer is sealed.\n")
+    _ = send("bo", "1 PT\n")
+    pint = each("pt", "Pt", "Pint")
+    expect send("bo", "1 {pint}\n")
+      == "Refused: \"{pint}\" has several meanings, so type us-pint or uk-pint.\n"
+    expect revealed_answers() == ["Ann 0.05 nT 0.000 50 pT", "Bo 1e24 nT 25.301 1 PT"]
+    expect send("host", "ask Drift? = 50 pT/s\n").starts_with("\nRound 2: Drift?")
+  })
+}
+
 test "only the host runs a round, and only players answer" with scenarios {
   with_whale_question(() => {
     _ = receive("visitor")

@@ -1,3 +1,4 @@
+import ./quantities
 import ./units
 
 fn is_unit(word: Str, size: F64, dimension: Dimension) -> Bool {
@@ -192,5 +193,27 @@ test "a degree is only ever combined with another unit by a sign" (choice: u16) 
 
   for quotient in ["{degree}/{other}", "{degree} per {other}", "{degree} (/{other})"] {
     expect units.parse(quotient).dimension == angle - measured
+  }
+}
+
+// This goes by what `units` says, and reads each symbol as a player's value is read.
+test "every listed symbol, with each prefix that it's said to take, is read as that unit" {
+  (place, exponent) = each(("1 #", 1.0), ("1#", 1.0), ("1 #*s/s", 1.0), ("1 m/(m #)", -1.0))
+  for listed in listing().values().join([]) {
+    marked = listed.cut(' ').0
+    symbol = marked.trim_chars(ascii_set("*+"))
+    plain = find(symbol) else panic("it's in the catalog")
+    var forms: List<(Text, Int)> = [(symbol, 0)]
+    for prefix in Prefix.all {
+      if marked.ends_with("*") or (marked.ends_with("+") and prefix.symbols is "k" | "M" | "G") {
+        for start in prefix.symbols.words() { forms.push(("{start}{symbol}", prefix.exponent)) }
+      }
+    }
+
+    for (form, power_of_ten) in forms {
+      value = quantities.parse(place.replace("#", form))
+      expect value.dimension() == plain.dimension * exponent
+      expect (value.log_size - (plain.log_size + F64(power_of_ten)) * exponent).abs() < 1e-9
+    }
   }
 }

@@ -213,6 +213,8 @@ pub fn listing() -> Map<Text, List<Text>> {
 // For a name of one or two words that `find` leaves out because it has several meanings, returns
 // what to type instead.
 pub fn choices_for(name: Str) -> Str? {
+  if by_symbol.has(name) { return none }  // A symbol's case counts, so "pT" isn't "pt".
+
   temperatures = "K, or °C or °F by itself"
   match name.lower_ascii().words().list() {
     ["ton" | "tons"] => "tonne, us-ton or uk-ton"

@@ -10,7 +10,7 @@ const max_reply_size = 1 << 20
 
 pub type Backlog {
   pub readonly client: ClientId,
-  pub readonly messages: Deque<Frozen<Message>> = Deque(),
+  messages: Deque<Frozen<Message>> = Deque(),
   size: i128 = 0,
   reply_size: i128 = 0,
 }
@@ -34,6 +34,12 @@ pub fn Backlog.add(edit self, take message: Frozen<Message>) {
   @size += size_of(message.value)
   @reply_size += reply_size_of(message.value)
   @messages.push_back(message)
+}
+
+pub fn Backlog.first(self) -> Frozen<Message>? {
+  claim identical(result, @messages.items().first())
+
+  @messages.first()
 }
 
 pub fn Backlog.remove_first(edit self) {

@@ -204,15 +204,16 @@ fn Server.deliver(edit self) {
 
 // Passes on as much of a backlog as its connection will take. A closed one takes it all.
 fn Server.flush(edit self, client: ClientId) {
-  // A connection is only sent the messages in its own backlog, which are addressed to it.
+  // A connection is only sent the oldest message in its own backlog, which is addressed to it.
   claim before Conns<ClientId>.send(_, receiver, bytes) {
-    receiver == client and any message in (old @backlogs)[client].messages.items() {
-      message.to.has(client) and bytes == message.text
-    }
+    last Backlog.first(source) returned some(message)
+      and source.client == receiver
+      and message.to.has(receiver)
+      and bytes == message.text
   }
 
   edit backlog = @backlogs.get(client) else return
-  while backlog.messages.first() is some(message) {
+  while backlog.first() is some(message) {
     if @connections.send(client, message.text) is :full { return }
     backlog.remove_first()
   }

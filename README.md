@@ -56,7 +56,7 @@ Once the next question has its first answer, `rounds` shows this. The round in p
 The proofs start from a whole line and the connection that sent it, and end at the messages that are queued in reply. So for every rule below, these are only tested:
 - That a well-formed line is recognized as its command, and what number and units a text stands for.
 - The wording of a reply, how a number is written, and that a table is printed with all that was put in it.
-- That a queued message arrives, and that nobody is disconnected by mistake. A connection that stops reading or falls too far behind is dropped (NOTES.md).
+- That a queued message arrives, just once, and that nobody is disconnected by mistake. A connection that stops reading or falls too far behind is dropped (NOTES.md).
 
 **Secrecy**
 - An answer or a true value is sealed as soon as it's read, and only its dimension is left outside the seal. The compiler stops other code from looking inside, so no message can depend on anything else about it. Once a player's or the host's line has been read, nothing but its command has any effect. A line that can't be read gets one reply, to its sender alone.
@@ -74,7 +74,7 @@ The proofs start from a whole line and the connection that sent it, and end at t
 - Only the host's `ask`, `close`, `cancel` and `reveal`, and a player's answer, change the round in play. Each takes effect whenever the rules allow it, and otherwise leaves the round and the totals as they were.
 - A new round has the question that's before the `=`, the true value that's read from all that's after it, and no answers. Nothing changes that question or value while it's in play. Closing keeps the answers, and nothing reopens a round.
 - A round accepts an answer exactly when it's open and the dimensions match. What's read from the player's line goes in under their name, and replaces only their earlier answer.
-- Where it stops: what players are told of the round in play, by `ask` or `status`, is only tested. So is that a refusal names both dimensions.
+- Where it stops: what players are told of the round in play, by `ask` or `status`, is only tested, with its note on temperature. So is that a refusal names both dimensions.
 
 **A reveal and the totals**
 - The results have the question, the true value as it was typed, and each answer once, best first: under its player's name, as it was typed, converted to the true value's units, and with its score. If anyone answered, the charge follows. A reveal's results are addressed to everyone who has joined, with the new totals.
@@ -103,9 +103,9 @@ This program's own indexes and arithmetic are proved not to fail, apart from the
 
 ## What's only tested
 Besides what's named above:
-- The size and dimension of every unit and prefix, against published values.
+- The size and dimension of every unit and prefix, against published values, and that each symbol that `units` lists is read with each of its prefixes.
 - Whole evenings against a plain model, and against a replay with the corrected values typed first and the struck rounds canceled.
 - Races to join, rejoin, strike a round, list the questions during a reveal, or answer as a round closes.
 - That a paste reaches everyone who's reading, in order, without waiting for anyone who isn't.
 - That a slow, silent, broken or flooding connection doesn't stop the game. Someone who opens hundreds of connections can stall it (NOTES.md).
-- The built server with 200 players, 500 connections and the longest lines, and how soon it answers after 100 rounds (test/evening.py).
+- The built server with 200 players, 500 connections and the longest lines, as well as how soon it answers after 100 rounds and how it takes a paste of up to 800 corrections (test/evening.py).

@@ -948,12 +948,19 @@ fn with_long_round(scenario: fn()) {
   })
 }
 
-// Sends `lines`, reads nothing during the pause, and then reads `size` bytes.
+// Starts to send `lines`, reads nothing during the pause, and then reads `size` bytes. A write
+// reads nothing until it's done, so this sends no more at once than the network holds.
 fn paste(connection: Str, lines: Str, pause: Duration, size: Int) -> Text {
-  first = write_bytes(connection, lines, 0s).bytes()
+  pieces = lines.bytes.chunks(64 << 10).list()
+  var heard = write_bytes(connection, pieces.first() else [], 0s).bytes()
   wait(pause)
-  rest = write_bytes_until(connection, "", 1s, reply => first.size + reply.bytes().size >= size)
-  (first + rest.bytes()).utf8_lossy()
+  for at in 1..pieces.size { heard += write_bytes(connection, pieces[at], 1s).bytes() }
+  if heard.size < size {
+    rest = write_bytes_until(connection, "", 30s, reply => heard.size + reply.bytes().size >= size)
+    heard += rest.bytes()
+  }
+
+  heard.utf8_lossy()
 }
 
 type Routines = List<Routine> where 1 <= it.size <= 3

@@ -1,47 +1,9 @@
-// These tests run the real main on a simulated network and clock, so a wait takes no time and a
-// race can be repeated.
 import tasks
 import server/scenarios { checkpoint, close, send_sigterm, wait, write_bytes, write_bytes_until }
-
-const welcome = "Welcome to Estimation Duel. Type join NAME to play, or help.\n"
-
-fn with_server(scenario: fn()) {
-  scenarios.run(main, settings: ["--listen", "127.0.0.1:8090", "HOST_KEY=open sesame"], scenario)
-}
-
-// Sends text on the named connection, which stays open, and returns what arrives within a second.
-fn send(connection: Str, text: Str) -> Text {
-  write_bytes(connection, text, 1s).bytes().utf8_lossy()
-}
-
-fn receive(connection: Str) -> Text { send(connection, "") }
-
-fn is_closed(connection: Str) -> Bool { write_bytes(connection, "", 1s).is_closed() }
-
-// Connects the host, Ann and Bo, and asks the first question.
-fn with_whale_question(scenario: fn()) {
-  with_server(() => {
-    _ = (send("host", "host open sesame\n"), send("ann", "join Ann\n"), send("bo", "join Bo\n"))
-    _ = send("host", "ask Mass of a blue whale? = 150 t\n")
-    _ = (receive("ann"), receive("bo"))
-    scenario()
-  })
-}
-
-// Has the host reveal the round, and returns the words of each row of answers.
-fn revealed_answers() -> List<Text> {
-  (_, after_heading) = send("host", "reveal\n").cut_text("Typed\n")
-  (rows, _) = (after_heading else "").cut_text("A miss costs")
-  squeezed(rows)
-}
-
-// Returns each line with just one space between its words.
-fn squeezed(text: Str) -> List<Text> { text.lines().map(line => line.words().list().join(" ")) }
-
-// Returns the rows of the totals that a reply ends with.
-fn table_in(reply: Str) -> List<Text> {
-  (_, drawn) = reply.cut_text("Totals (lowest first):\n")
-  squeezed(drawn else panic("no totals"))[1..]
+import ./scenes/helpers {
+  host_key, is_closed, join_for_code, receive, results_in, revealed_answers, send, send_for_all,
+  send_quietly, sign_in, squeezed, table_in, table_now, welcome, with_players, with_server,
+  with_whale_question,
 }
 
 test "two rounds, as a player sees them" with scenarios {
@@ -99,8 +61,7 @@ test "a refusal says why, and the earlier answer stands" with scenarios {
 }
 
 test "a true value in degrees of temperature doesn't start a round about an angle" with scenarios {
-  with_server(() => {
-    _ = send("host", "host open sesame\n")
+  with_players([], () => {
     truth = each("15 million degrees C", "5778 degrees Kelvin", "6.5 deg C/km")
     expect send("host", "ask How hot? = {truth}\n").contains("has several meanings")
   })
@@ -111,8 +72,7 @@ const after_degree = "Refused: a degree followed by another unit has several mea
 
 test "a compass letter isn't read as a unit, in a question, an answer or a correction"
     with scenarios {
-  with_server(() => {
-    _ = (send("host", "host open sesame\n"), send("ann", "join Ann\n"))
+  with_players(["Ann"], () => {
     for truth in ["51.5° N", "74° W", "20 degrees (C)", "300 degrees (K)", "3 degree days"] {
       expect send_quietly("host", "ask Latitude of London? = {truth}") == after_degree
     }
@@ -129,8 +89,7 @@ test "a compass letter isn't read as a unit, in a question, an answer or a corre
 }
 
 test "a degree may still be a temperature, or be divided, raised or multiplied" with scenarios {
-  with_server(() => {
-    _ = send("host", "host open sesame\n")
+  with_players([], () => {
     rounds: List<(Text, Text)> = [
       ("20 ° C", "temperature (K)"),
       ("68 degrees F", "temperature (K)"),
@@ -151,8 +110,8 @@ test "a degree may still be a temperature, or be divided, raised or multiplied" 
 const kelvin_note = "°C and °F mean a temperature, scored in kelvin. Give a difference in K.\n"
 
 test "a round about temperature says how to give a difference, whatever its units" with scenarios {
-  with_server(() => {
-    _ = (send("host", "host open sesame\n"), send("ann", "join Ann\n"), receive("host"))
+  with_players(["Ann"], () => {
+    _ = receive("host")
     question =
       "Round 1: Warming since 1850?\nDimension: temperature (K). Any units will do.\n" + kelvin_note
 
@@ -173,8 +132,7 @@ test "a round about temperature says how to give a difference, whatever its unit
 }
 
 test "pT and PT are teslas, and pt is a pint" with scenarios {
-  with_server(() => {
-    _ = (send("host", "host open sesame\n"), send("ann", "join Ann\n"), send("bo", "join Bo\n"))
+  with_players(["Ann", "Bo"], () => {
     _ = send("host", "ask Magnetic field of a heartbeat? = 0.05 nT\n")
     expect send("ann", "1 nT\n50 pT\n").ends_with("Your new answer is sealed.\n")
     _ = send("bo", "1 PT\n")
@@ -261,8 +219,7 @@ test "a struck round leaves the totals but keeps its number, until it's restored
 }
 
 test "a correction converts and scores afresh, and may be corrected again" with scenarios {
-  with_server(() => {
-    _ = (send("host", "host open sesame\n"), send("ann", "join Ann\n"), send("bo", "join Bo\n"))
+  with_players(["Ann", "Bo"], () => {
     _ = (send("host", "ask One? = 1 m\n"), send("ann", "10 m\n"))
     _ = send("host", "reveal\nask Two? = 1 m\n")
     _ = (send("ann", "100 cm\n"), send("bo", "100 cm\n"))
@@ -313,37 +270,6 @@ test "a card shows how a total adds up, for a name that's in the table" with sce
     expect send("zoe", "card\n").ends_with("Refused: that name isn't in the table.\n")
   })
 }
-
-const members: List<Text> = ["host", "ann", "bo", "cy"]
-
-// The visitor connects afresh, or their two minutes would run out partway through a long test.
-fn catch_up() {
-  for connection in members + ["visitor"] { _ = receive(connection) }
-  close("visitor")
-  expect receive("visitor") == welcome
-}
-
-// Returns the reply to a line, which nobody else may hear of.
-fn send_quietly(sender: Str, line: Str) -> Text {
-  catch_up()
-  reply = send(sender, "{line}\n")
-  for other in members + ["visitor"] { expect receive(other) == "" }
-  reply
-}
-
-// Returns what everyone who has joined is sent for a line from the host.
-fn send_for_all(line: Str) -> Text {
-  catch_up()
-  news = send("host", "{line}\n")
-  for player in members[1..] { expect receive(player) == news }
-  expect receive("visitor") == ""
-  news
-}
-
-fn table_now() -> List<Text> { table_in(send("host", "scores\n")) }
-
-// Returns the results that a reply begins with, without any totals.
-fn results_in(reply: Str) -> List<Text> { squeezed(reply.cut_text("Totals").0.trim()) }
 
 test "an evening with a latecomer, a mistyped value and struck rounds" with scenarios {
   with_whale_question(() => {
@@ -462,9 +388,7 @@ fn list_for(asker: Str) -> List<Text> {
 
 test "the list follows an evening with a correction, a canceled round, strikes and ties"
     with scenarios {
-  with_server(() => {
-    _ = (send("host", "host open sesame\n"), send("ann", "join Ann\n"))
-    _ = (send("bo", "join bo\n"), send("cy", "join Cy\n"))
+  with_players(["Ann", "bo", "Cy"], () => {
     expect send_quietly("ann", "rounds") == "No questions so far.\n"
     expect send_quietly("ann", "rounds 1")
       == "Refused: the form is: rounds, with nothing after it.\n"
@@ -568,7 +492,7 @@ test "the round in play is listed, and shows no value or score until its reveal"
 test "of two hosts who strike a round as a player answers, just one does" with scenarios {
   with_whale_question(() => {
     _ = (send("ann", "15 t\n"), send("host", "reveal\nask A day? = 24 h\n"))
-    _ = send("cohost", "host open sesame\n")
+    _ = sign_in("cohost")
     lines = [("host", "strike 1\n"), ("cohost", "strike 1\n"), ("bo", "1 d\n")]
     replies = simulate(only: [], () => tasks.map(lines, line => send(line.0, line.1)))
     expect replies.count(reply => reply.contains("Refused: that round is struck")) == 1
@@ -609,12 +533,6 @@ test "players see each other join and leave, and a visitor sees neither" with sc
     expect receive("ann") == "Bo joined.\nBo left.\n"
     expect receive("visitor") == ""
   })
-}
-
-// Joins, and returns the line that the player is told to come back with.
-fn join_for_code(connection: Str, name: Str) -> Text {
-  (_, rest) = send(connection, "join {name}\n").cut_text("come back with: ")
-  "{(rest else panic("no code")).lines()[0]}\n"
 }
 
 test "an answer and a total outlast a connection, and only the code gets them back" with scenarios {
@@ -674,8 +592,7 @@ test "a name has to be free and visible" with scenarios {
 }
 
 test "a Turkish name is the same name in any case" with scenarios {
-  with_server(() => {
-    _ = send("host", "host open sesame\n")
+  with_players([], () => {
     rejoin = join_for_code("laptop", "İpek")
     _ = (send("host", "ask Length of a metre rule? = 1 m\n"), send("laptop", "2 m\n"))
     _ = (send("host", "reveal\n"), receive("phone"), receive("other"))
@@ -707,13 +624,13 @@ test "of those who ask for a name at once, just one gets it" with scenarios {
 test "the host needs the key, and gets one try for each connection" with scenarios {
   with_server(() => {
     _ = send("ann", "join Ann\n")
-    expect send("ann", "host open sesame\n") == "Refused: you're already in.\n"
+    expect sign_in("ann") == "Refused: you're already in.\n"
 
-    reply = write_bytes("thief", "host open\nhost open sesame\n", 1s)
+    reply = write_bytes("thief", "host open\nhost {host_key}\n", 1s)
     expect reply.bytes() == "{welcome}Refused: that isn't the host's key.\n"
     expect reply.is_closed()
 
-    expect send("host", "host open sesame\n").contains("You're the host.")
+    expect sign_in("host").contains("You're the host.")
     expect send("host", "join Bo\n") == "Refused: you're already in.\n"
     close("host")
     expect receive("ann") == "The host is here.\nThe host left.\n"
@@ -748,7 +665,7 @@ test "however keys are guessed, 30 are checked and then one every 2 seconds" (bu
     }
 
     wait(2s)
-    expect send("host", "host open sesame\n").contains("You're the host.")
+    expect sign_in("host").contains("You're the host.")
   })
 }
 
@@ -858,8 +775,7 @@ test "a shutdown sends the totals, and nothing from the round in play" with scen
 test "until the reveal, every connection is sent the same bytes whatever the values"
     with scenarios {
   (truth, first, second) = each(("150 t", "150 t", "1 g"), ("2e-9 lb", "7 Gt", "2e-9 pounds"))
-  with_server(() => {
-    _ = (send("host", "host open sesame\n"), send("ann", "join Ann\n"), send("bo", "join Bo\n"))
+  with_players(["Ann", "Bo"], () => {
     _ = (receive("host"), receive("ann"), receive("visitor"))
     question = "\nRound 1: How much?\nDimension: mass (kg). Any units will do.\n"
     expect send("host", "ask How much? = {truth}\n") == question
@@ -937,8 +853,8 @@ table Routine | lines: Text {
 
 // Reveals a round with long lines, so that a short paste has long replies. Cy never reads again.
 fn with_long_round(scenario: fn()) {
-  with_server(() => {
-    _ = send("host", "host open sesame\nask {long_question}= 4 km\n")
+  with_players([], () => {
+    _ = send("host", "ask {long_question}= 4 km\n")
     for player in ["ann", "bo", "cy"] {
       _ = send(player, "join {player}\n5 km{" s s^-1".repeat(140)}\n")
     }

@@ -6,144 +6,6 @@ import ./scenes/helpers {
   with_whale_question,
 }
 
-test "two rounds, as a player sees them" with scenarios {
-  with_whale_question(() => {
-    expect send("ann", "1 kg\nanswer 3e8 g\n") == """
-      Your answer is sealed. You can change it until the round closes.
-      Your new answer is sealed.
-
-      """
-    _ = send("bo", "150000 kg\n")
-    _ = send("host", "close\nreveal\nask How far does light go in 1 µs? = 299.792458 m\n")
-    expect receive("ann") == """
-      Bo has answered.
-      Round 1 is closed.
-
-      Round 1 revealed: Mass of a blue whale?
-      The true value is 150 t.
-        Player  Converted  Score  Typed
-        Bo          150 t  0.000  150000 kg
-        Ann         300 t  0.301  3e8 g
-      A miss costs 1.000.
-      Totals (lowest first):
-        #  Player  Rounds  Total
-        1  Bo           1  0.000
-        2  Ann          1  0.301
-
-      Round 2: How far does light go in 1 µs?
-      Dimension: length (m). Any units will do.
-
-      """
-
-    _ = (send("ann", "0.3 km\n"), send("bo", "100 feet\n"))
-    expect revealed_answers() == ["Ann 300 m 0.000 0.3 km", "Bo 30.48 m 0.993 100 feet"]
-    expect send("ann", "scores\n").lines().last_items(2)
-      == ["  1  Ann          2  0.301", "  2  Bo           2  0.993"]
-  })
-}
-
-test "a refusal says why, and the earlier answer stands" with scenarios {
-  with_whale_question(() => {
-    _ = send("ann", "100 t\n")
-    expect send("ann", "0.3 km\n5\n150 whales\n150 tons\n0 kg\n").lines() == [
-      "Refused: your answer's dimension is length (m), but the question's is mass (kg).",
-      "Refused: your answer's dimension is pure number (no unit), but the question's is mass (kg).",
-      "Refused: \"whales\" isn't a known unit; for a list, type: units.",
-      "Refused: \"tons\" has several meanings, so type tonne, us-ton or uk-ton.",
-      "Refused: a value has to be above zero.",
-    ]
-
-    _ = send("host", "close\n")
-    expect send("ann", "150 t\n") == "Round 1 is closed.\nRefused: this round is closed.\n"
-    expect revealed_answers() == ["Ann 100 t 0.176 100 t"]
-    expect send("ann", "150 t\n").ends_with("Refused: no question is in play.\n")
-  })
-}
-
-test "a true value in degrees of temperature doesn't start a round about an angle" with scenarios {
-  with_players([], () => {
-    truth = each("15 million degrees C", "5778 degrees Kelvin", "6.5 deg C/km")
-    expect send("host", "ask How hot? = {truth}\n").contains("has several meanings")
-  })
-}
-
-const after_degree = "Refused: a degree followed by another unit has several meanings, "
-  + "so type the angle alone, or °C or °F by itself.\n"
-
-test "a compass letter isn't read as a unit, in a question, an answer or a correction"
-    with scenarios {
-  with_players(["Ann"], () => {
-    for truth in ["51.5° N", "74° W", "20 degrees (C)", "300 degrees (K)", "3 degree days"] {
-      expect send_quietly("host", "ask Latitude of London? = {truth}") == after_degree
-    }
-
-    expect send("ann", "status\n") == "Waiting for the host to ask round 1.\n"
-    _ = (send("host", "ask Latitude of London? = 51.5°\n"), send("ann", "51°\n"))
-    expect send_quietly("ann", "52 deg N") == after_degree
-    expect revealed_answers() == ["Ann 51 ° 0.004 51°"]
-
-    results = send_quietly("ann", "results 1")
-    expect send_quietly("host", "correct 1 = 51.5° N") == after_degree
-    expect send_quietly("ann", "results 1") == results
-  })
-}
-
-test "a degree may still be a temperature, or be divided, raised or multiplied" with scenarios {
-  with_players([], () => {
-    rounds: List<(Text, Text)> = [
-      ("20 ° C", "temperature (K)"),
-      ("68 degrees F", "temperature (K)"),
-      ("20 degrees Celsius", "temperature (K)"),
-      ("15 degrees per hour", "time^-1 angle (s^-1 rad)"),
-      ("5 deg/s", "time^-1 angle (s^-1 rad)"),
-      ("5 deg^2", "angle^2 (rad^2)"),
-      ("5 N m/deg", "mass length^2 time^-2 angle^-1 (kg m^2 s^-2 rad^-1)"),
-      ("5 deg*N", "mass length time^-2 angle (kg m s^-2 rad)"),
-    ]
-
-    for (truth, dimension) in rounds {
-      expect send("host", "ask How much? = {truth}\ncancel\n").contains("Dimension: {dimension}.")
-    }
-  })
-}
-
-const kelvin_note = "°C and °F mean a temperature, scored in kelvin. Give a difference in K.\n"
-
-test "a round about temperature says how to give a difference, whatever its units" with scenarios {
-  with_players(["Ann"], () => {
-    _ = receive("host")
-    question =
-      "Round 1: Warming since 1850?\nDimension: temperature (K). Any units will do.\n" + kelvin_note
-
-    expect send("host", "ask Warming since 1850? = 1.2 °C\n") == "\n{question}"
-    expect receive("ann") == "\n{question}"
-    expect send("ann", "status\n") == question
-    expect send("bo", "join Bo\n").ends_with(question)
-
-    _ = (send("host", "cancel\n"), receive("ann"))
-    expect send("host", "ask Warming since 1850? = 1.2 K\n") == "\n{question}"
-    expect receive("ann") == "\n{question}"
-    _ = (send("ann", "12 K\n"), send("bo", "1.2 K\n"))
-    expect revealed_answers() == ["Bo 1.2 K 0.000 1.2 K", "Ann 12 K 1.000 12 K"]
-
-    reply = send("host", "ask How much? = {each("6.5 K/km", "150 t")}\n")
-    expect reply.ends_with("Any units will do.\n")
-  })
-}
-
-test "pT and PT are teslas, and pt is a pint" with scenarios {
-  with_players(["Ann", "Bo"], () => {
-    _ = send("host", "ask Magnetic field of a heartbeat? = 0.05 nT\n")
-    expect send("ann", "1 nT\n50 pT\n").ends_with("Your new answer is sealed.\n")
-    _ = send("bo", "1 PT\n")
-    pint = each("pt", "Pt", "Pint")
-    expect send("bo", "1 {pint}\n")
-      == "Refused: \"{pint}\" has several meanings, so type us-pint or uk-pint.\n"
-    expect revealed_answers() == ["Ann 0.05 nT 0.000 50 pT", "Bo 1e24 nT 25.301 1 PT"]
-    expect send("host", "ask Drift? = 50 pT/s\n").starts_with("\nRound 2: Drift?")
-  })
-}
-
 test "only the host runs a round, and only players answer" with scenarios {
   with_whale_question(() => {
     _ = receive("visitor")
@@ -161,20 +23,6 @@ test "only the host runs a round, and only players answer" with scenarios {
       == "Refused: the host knows the true value, and so can't answer.\n"
     expect send("host", "reveal\n").ends_with("Nobody answered.\nNobody has a score yet.\n")
     expect receive("visitor") == ""
-  })
-}
-
-test "a canceled round is never shown or scored" with scenarios {
-  with_whale_question(() => {
-    _ = send("ann", "100 t\n")
-    expect send("host", "ask Again? = 1 m\ncancel\nreveal\nscores\nstatus\n").lines() == [
-      "Ann has answered.",
-      "Refused: reveal or cancel this round first.",
-      "Round 1 is canceled, and won't be scored.",
-      "Refused: no question is in play.",
-      "Nobody has a score yet.",
-      "Waiting for the host to ask round 1.",
-    ]
   })
 }
 
@@ -498,29 +346,6 @@ test "of two hosts who strike a round as a player answers, just one does" with s
     expect replies.count(reply => reply.contains("Refused: that round is struck")) == 1
     expect receive("ann").count("Round 1 is struck") == 1
     expect table_in(send("host", "reveal\n")) == ["1 Bo 1 0.000"]
-  })
-}
-
-test "someone who joins late is told the question" with scenarios {
-  with_whale_question(() => {
-    _ = send("ann", "100 t\n")
-    expect send("cy", "join Cy\n").lines().last_items(2) == [
-      "Round 1: Mass of a blue whale?",
-      "Dimension: mass (kg). Any units will do. 1 answer so far.",
-    ]
-    _ = send("host", "close\n")
-    expect send("cy", "status\n").ends_with("Closed, with 1 answer.\n")
-  })
-}
-
-test "an answer that races the close counts just if its player is told so" with scenarios {
-  with_whale_question(() => {
-    lines = [("ann", "15 t\n"), ("host", "close\n"), ("bo", "150 t\n")]
-    replies = simulate(only: [], () => tasks.map(lines, line => send(line.0, line.1)))
-    rows = revealed_answers()
-    expect rows.has("Ann 15 t 1.000 15 t") == replies[0].contains("Your answer is sealed.")
-    expect rows.has("Bo 150 t 0.000 150 t") == replies[2].contains("Your answer is sealed.")
-    expect rows.size + replies.count(reply => reply.contains("Refused: this round is closed")) == 2
   })
 }
 

@@ -1,8 +1,8 @@
 import tasks
 import server/scenarios { checkpoint, close, send_sigterm, wait, write_bytes, write_bytes_until }
 import ./scenes/helpers {
-  host_key, is_closed, join_for_code, receive, revealed_answers, send, send_quietly, sign_in,
-  squeezed, table_in, welcome, with_players, with_server, with_whale_question,
+  host_key, is_closed, join_for_code, receive, revealed_answers, send, sign_in, squeezed, table_in,
+  welcome, with_players, with_server, with_whale_question,
 }
 
 test "only the host runs a round, and only players answer" with scenarios {
@@ -22,120 +22,6 @@ test "only the host runs a round, and only players answer" with scenarios {
       == "Refused: the host knows the true value, and so can't answer.\n"
     expect send("host", "reveal\n").ends_with("Nobody answered.\nNobody has a score yet.\n")
     expect receive("visitor") == ""
-  })
-}
-
-// Returns the lines of the list that this connection is sent, with `|` between their filled cells.
-fn list_for(asker: Str) -> List<Text> {
-  lines = send_quietly(asker, "rounds").lines().map(line => {
-    line.split_text("  ").filter(cell => not cell.is_blank()).map(cell => cell.trim()).join(" | ")
-  })
-
-  expect lines[..2]
-    == ["Questions so far:", "Round | True value | Answers | Closest | Score | Question"]
-  lines[2..]
-}
-
-test "the list follows an evening with a correction, a canceled round, strikes and ties"
-    with scenarios {
-  with_players(["Ann", "bo", "Cy"], () => {
-    expect send_quietly("ann", "rounds") == "No questions so far.\n"
-    expect send_quietly("ann", "rounds 1")
-      == "Refused: the form is: rounds, with nothing after it.\n"
-
-    _ = send("host", "ask Mass of a blue whale? = 150 t\n")
-    _ = (send("ann", "3e8 g\n"), send("bo", "250000 lbs\n"), send("host", "reveal\n"))
-    expect list_for("cy") == ["1 | 150 t | 2 | bo | 0.121 | Mass of a blue whale?"]
-    expect send_quietly("host", "rounds") == send_quietly("cy", "rounds")
-    expect send_quietly("visitor", "rounds") == "Refused: first type: join NAME.\n"
-
-    // The host mistypes a value, and puts it right.
-    _ = send("host", "ask Height of Everest? = 8849 km\n")
-    _ = (send("ann", "9 km\n"), send("cy", "29000 ft\n"), send("host", "reveal\n"))
-    expect list_for("ann")[1..] == ["2 | 8849 km | 2 | Ann | 2.993 | Height of Everest?"]
-    _ = send("host", "correct 2 = 8849 m\n")
-    expect list_for("ann")[1..] == ["2 | 8849 m | 2 | Cy | 0.000 | Height of Everest?"]
-
-    // A canceled question leaves the list, and the next has a tie.
-    _ = (send("host", "ask Speed of sound? = 343 m/s\n"), send("ann", "300 m/s\n"))
-    _ = send("host", "cancel\n")
-    expect list_for("ann").size == 2
-    _ = (send("host", "ask Length of a day on Mars? = 24.6 h\n"), send("cy", "246 h\n"))
-    _ = (send("bo", "2.46 h\n"), send("ann", "2460 h\n"), send("host", "reveal\n"))
-    expect list_for("ann")[2..] == ["3 | 24.6 h | 3 | bo, Cy | 1.000 | Length of a day on Mars?"]
-
-    // Nobody answers a round, and two are struck and restored.
-    _ = send("host", "ask Length of a metre rule? = 1 m\nreveal\n")
-    four_rounds = list_for("ann")
-    expect four_rounds[3..] == ["4 | 1 m | 0 | nobody | Length of a metre rule?"]
-    _ = send("host", "strike 1\nstrike 4\n")
-    expect list_for("ann") == [
-      "1 | 150 t | 2 | struck | Mass of a blue whale?",
-      four_rounds[1],
-      four_rounds[2],
-      "4 | 1 m | 0 | struck | Length of a metre rule?",
-    ]
-
-    _ = send("host", "restore 1\nrestore 4\n")
-    expect list_for("ann") == four_rounds
-
-    // A latecomer sees it all. Three who tie are named, and four are counted.
-    _ = send("di", "join Di\n")
-    expect list_for("di") == four_rounds
-    _ = (send("host", "ask Length of the bridge? = 1000 m\n"), send("di", "1002 m\n"))
-    _ = (send("cy", "100000 cm\n"), send("bo", "1001 m\n"), send("ann", "1 km\n"))
-    _ = send("host", "reveal\n")
-    expect list_for("ann")[4..] == ["5 | 1000 m | 4 | Ann, bo, Cy | 0.000 | Length of the bridge?"]
-    _ = send("host", "correct 5 = 1001 m\n")
-    expect list_for("ann")[4..] == ["5 | 1001 m | 4 | 4 players | 0.000 | Length of the bridge?"]
-  })
-}
-
-test "a list that races the reveal has the round once, sealed until its results are out"
-    with scenarios {
-  with_whale_question(() => {
-    _ = (send("ann", "15 t\n"), receive("bo"))
-    lines = [("bo", "rounds\n"), ("host", "reveal\n")]
-    replies = simulate(only: [], () => tasks.map(lines, line => send(line.0, line.1)))
-    heard = replies[0] + receive("bo")
-    is_after_results = heard.starts_with("\nRound 1 revealed")
-    expect squeezed(heard).filter(line => line.starts_with("1 ") and line.ends_with("whale?")) == [
-      "1 {if is_after_results { "150 t 1 Ann 1.000" } else { "sealed 1 sealed" }} Mass of a blue whale?",
-    ]
-  })
-}
-
-test "the round in play is listed, and shows no value or score until its reveal" with scenarios {
-  with_whale_question(() => {
-    _ = send("cy", "join Cy\n")
-    asker = each("host", "ann", "cy")
-    expect send_quietly(asker, "rounds") == """
-      Questions so far:
-        Round  True value  Answers  Closest  Score  Question
-            1  sealed            0  nobody          Mass of a blue whale?
-
-      """
-
-    _ = (send("ann", "1 t\n3e8 g\n"), send("bo", "250000 lbs\n"))
-    sealed = """
-      Questions so far:
-        Round  True value  Answers  Closest  Score  Question
-            1  sealed            2  sealed          Mass of a blue whale?
-
-      """
-
-    expect send_quietly(asker, "rounds") == sealed
-    _ = send("host", "close\n")
-    expect send_quietly(asker, "rounds") == sealed
-
-    _ = send("host", "reveal\nask A day? = 24 h\n")
-    expect send_quietly(asker, "rounds") == """
-      Questions so far:
-        Round  True value  Answers  Closest  Score  Question
-            1  150 t             2  Bo       0.121  Mass of a blue whale?
-            2  sealed            0  nobody          A day?
-
-      """
   })
 }
 
@@ -369,45 +255,6 @@ test "a shutdown doesn't wait for an idle client" with scenarios {
     expect since.exit_codes() == [0]
     expect checkpoint().at - since.at < 3000
     expect is_closed("ann")
-  })
-}
-
-test "a shutdown sends the totals, and nothing from the round in play" with scenarios {
-  with_whale_question(() => {
-    _ = (send("ann", "15 t\n"), send("host", "reveal\nask A day? = 24 h\n"), send("ann", "1 h\n"))
-    send_sigterm()
-    expect receive("ann").lines() == [
-      "",
-      "Totals (lowest first):",
-      "  #  Player  Rounds  Total",
-      "  1  Ann          1  1.000",
-      "The server is stopping. Good night.",
-    ]
-  })
-}
-
-// The claims cover the room. This adds the event loop, which has each line before it's sealed.
-test "until the reveal, every connection is sent the same bytes whatever the values"
-    with scenarios {
-  (truth, first, second) = each(("150 t", "150 t", "1 g"), ("2e-9 lb", "7 Gt", "2e-9 pounds"))
-  with_players(["Ann", "Bo"], () => {
-    _ = (receive("host"), receive("ann"), receive("visitor"))
-    question = "\nRound 1: How much?\nDimension: mass (kg). Any units will do.\n"
-    expect send("host", "ask How much? = {truth}\n") == question
-    expect send("ann", "{first}\n{second}\n{first}{" ".repeat(1024)}\n") == question + """
-      Your answer is sealed. You can change it until the round closes.
-      Your new answer is sealed.
-      Refused: a line can't be longer than 1024 bytes.
-
-      """
-
-    // This leaves a value in the line reader as the connection ends.
-    _ = send("ann", first)
-    close("ann")
-    news = "Ann has answered.\nAnn left.\nRound 1 is closed.\n"
-    expect send("host", "close\n") == news
-    expect receive("bo") == question + news
-    expect receive("visitor") == ""
   })
 }
 

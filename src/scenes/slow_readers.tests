@@ -21,20 +21,11 @@ fn with_long_round(scenario: fn()) {
 // Each has about 5 KB of replies in the long round.
 fn corrections(count: Int) -> Text { "correct 1 = 1 km\n".repeat(count) }
 
-test "a player who floods the server and never reads is dropped, and play goes on" with scenarios {
+test "a player who stops reading, or floods, holds nobody up and is dropped after a minute"
+    with scenarios {
   with_whale_question(() => {
-    _ = write_bytes("bo", "15 t\n{"units\n".repeat(2000)}", 0s)
-    expect send("ann", "100 t\n").contains("Your answer is sealed.")
-    wait(70s)
-    expect receive("ann") == "Bo left.\n"
-    expect revealed_answers() == ["Ann 100 t 0.176 100 t", "Bo 15 t 1.000 15 t"]
-  })
-}
-
-test "a player who stops reading holds nobody up, and is dropped after a minute" with scenarios {
-  with_whale_question(() => {
-    // The replies are more than the network holds, and well short of the limit on a backlog.
-    _ = write_bytes("bo", "15 t\n{"units\n".repeat(100)}", 0s)
+    // 100 replies are more than the network holds. 2000 are also enough to hold back Bo's lines.
+    _ = write_bytes("bo", "15 t\n{"units\n".repeat(each(100, 2000))}", 0s)
     expect send("ann", "100 t\n").contains("Your answer is sealed.")
     wait(50s)
     expect receive("ann") == ""

@@ -1,12 +1,14 @@
 // Each answer misses a true value of 1 by just enough to get its score.
-fn closest_of(scored: [(Text, Score)]) -> Closest? {
+pub fn round_with(scored: [(Text, Score)]) -> PastRound {
   var answers = Map<Text, Quantity>()
   for (player, score) in scored {
     answers[player] = quantities.parse("{10.0.pow(F64(score) / 1e6)}")
   }
 
-  PastRound.new("How many?", quantities.parse("1"), answers).closest()
+  PastRound.new("How many?", quantities.parse("1"), answers)
 }
+
+fn closest_of(scored: [(Text, Score)]) -> Closest? { round_with(scored).closest() }
 
 expect closest_of([]) is none
 

@@ -1,14 +1,4 @@
-import ./quantities { Quantity }
-
-// Each answer misses a true value of 1 by just enough to get its score.
-fn round_with(scored: [(Text, Score)]) -> PastRound {
-  var answers = Map<Text, Quantity>()
-  for (player, score) in scored {
-    answers[player] = quantities.parse("{10.0.pow(F64(score) / 1e6)}")
-  }
-
-  PastRound.new("How many?", quantities.parse("1"), answers)
-}
+import ./past_rounds { round_with }
 
 fn after(rounds: [List<(Text, Score)>]) -> List<Text> {
   var standings = Standings.new()

@@ -171,21 +171,27 @@ def expected_line(number, truth, answers):
     return [str(number), str(len(answers)), closest, f"{best:.3f}"]
 
 
+def ask_and_reveal(host, question, answers):
+    """`answers` has the line that each player sends. The results are left unread."""
+    host.send(question)
+    host.read_until("Dimension")
+    for player, line in answers.items():
+        player.send(line)
+    for _ in answers:
+        assert host.input.readline().endswith(" has answered.\n")
+
+    host.send("reveal")
+
+
 def play_round(host, names, players, number):
     """One player misses each round after the first. The last round has the longest lines."""
     fill = padded if number == LONG_EVENING else str
     answers = {name: 1 + at * number for at, name in enumerate(names)}
     if number > 1:
         del answers[names[number]]
-    host.send(fill(f"ask How far? = {number} m"))
-    host.read_until("Dimension")
-    for name, player in zip(names, players):
-        if name in answers:
-            player.send(fill(f"{answers[name]} m"))
-    for _ in answers:
-        assert host.input.readline().endswith(" has answered.\n")
-
-    host.send("reveal")
+    player_named = dict(zip(names, players))
+    lines = {player_named[name]: fill(f"{metres} m") for name, metres in answers.items()}
+    ask_and_reveal(host, fill(f"ask How far? = {number} m"), lines)
     for client in [host, *players]:
         client.read_table()
     return number, answers
@@ -239,14 +245,8 @@ def play_a_long_evening():
 def reveal_the_bridge(fill):
     host = sign_in()
     names, players = seat_players()
-    host.send("ask Length of the bridge? = 4 km")
-    host.read_until("Dimension")
-    for player in players:
-        player.send(fill("5 km"))
-    for _ in players:
-        assert host.input.readline().endswith(" has answered.\n")
-
-    host.send("reveal")
+    lines = {player: fill("5 km") for player in players}
+    ask_and_reveal(host, "ask Length of the bridge? = 4 km", lines)
     return host, names, players
 
 

@@ -1,5 +1,5 @@
 #!/usr/bin/env python3
-"""Drives the built server over real sockets, at its largest sizes."""
+"""Drives the built server over real sockets, for its largest sizes and a half-closed socket."""
 import math
 import os
 import re
@@ -288,6 +288,30 @@ def outrun_the_stalled():
     assert time.monotonic() - start < 50
 
 
+def answer_and_stop_sending():
+    """A scene can't close just one side of a connection, so this is tested here."""
+    host = sign_in()
+    host.send("ask A day? = 24 h")
+    host.read_until("Dimension")
+
+    ann = Client()
+    ann.socket.sendall(b"join Ann\n1 d\nstatus\n2 d")
+    ann.socket.shutdown(socket.SHUT_WR)
+    welcome, hello, *replies = ann.input.read().splitlines()
+    assert welcome.startswith("Welcome") and hello.startswith("Hello, Ann.")
+    assert replies == [
+        "Round 1: A day?",
+        "Dimension: time (s). Any units will do.",
+        "Your answer is sealed. You can change it until the round closes.",
+        "Round 1: A day?",
+        "Dimension: time (s). Any units will do. 1 answer so far.",
+    ]
+
+    assert host.read_until("Ann left.") == ["Ann joined.", "Ann has answered.", "Ann left."]
+    host.send("reveal")
+    assert host.read_until("  Ann")[-1].split() == ["Ann", "24", "h", "0.000", "1", "d"]
+
+
 def with_server(play):
     server = subprocess.Popen(
         [os.environ["PROGRAM"], "--listen", f"127.0.0.1:{PORT}"],
@@ -309,3 +333,4 @@ with_server(lambda: paste_corrections(100))
 with_server(lambda: paste_corrections(100, stalled=1))
 with_server(lambda: paste_corrections(20, padded, stalled=1))
 with_server(outrun_the_stalled)
+with_server(answer_and_stop_sending)

@@ -2,8 +2,8 @@
 import tasks
 import server/scenarios
 import ./helpers {
-  receive, results_in, send, send_for_all, send_quietly, sign_in, squeezed, table_in, table_now,
-  with_players, with_whale_question,
+  receive, results_in, revealed_answers, send, send_for_all, send_quietly, sign_in, squeezed,
+  table_in, table_now, with_players, with_whale_question,
 }
 
 test "a revealed round is shown again, just to whoever asks, and no other is" with scenarios {
@@ -76,6 +76,16 @@ test "a correction converts and scores afresh, and may be corrected again" with 
         1  Bo           1  3.000
 
       """
+  })
+}
+
+test "a correction may put a temperature on another scale" with scenarios {
+  with_players(["Ann", "Bo"], () => {
+    _ = send("host", "ask Boiling point of water? = 100 K\n")
+    _ = (send("ann", "100 °C\n"), send("bo", "300 K\n"))
+    expect revealed_answers() == ["Bo 300 K 0.477 300 K", "Ann 373.15 K 0.572 100 °C"]
+    expect results_in(send("host", "correct 1 = 212 °F\n"))[3..]
+      == ["Ann 212 °F 0.000 100 °C", "Bo 80.33 °F 0.095 300 K", "A miss costs 1.000."]
   })
 }
 

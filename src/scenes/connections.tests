@@ -1,7 +1,8 @@
 // How a connection's bytes become lines, and when it's closed.
 import server/scenarios { close, wait, write_bytes }
 import ./helpers {
-  is_closed, receive, revealed_answers, send, welcome, with_server, with_whale_question,
+  is_closed, receive, revealed_answers, send, welcome, with_players, with_server,
+  with_whale_question,
 }
 
 test "a line may come in pieces, and one that's too long is skipped" with scenarios {
@@ -12,6 +13,18 @@ test "a line may come in pieces, and one that's too long is skipped" with scenar
       "Refused: a line can't be longer than 1024 bytes.",
       "Refused: that isn't a command; for a list, type: help.",
     ]
+  })
+}
+
+test "a line's ending counts toward its 1024 bytes" with scenarios {
+  with_players(["Ann"], () => {
+    _ = (send("host", "ask A day? = 24 h\n"), receive("ann"))
+    expect send("ann", "{"1 d".pad_end(1023)}\n").starts_with("Your answer is sealed.")
+    for line in ["{"2 d".pad_end(1024)}\n", "{"2 d".pad_end(1023)}\r\n"] {
+      expect send("ann", line) == "Refused: a line can't be longer than 1024 bytes.\n"
+    }
+
+    expect revealed_answers() == ["Ann 24 h 0.000 1 d"]
   })
 }
 

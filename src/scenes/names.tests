@@ -1,7 +1,9 @@
 // Which names may be taken, and which are the same.
 import tasks
 import server/scenarios
-import ./helpers { join_for_code, receive, send, squeezed, with_players, with_server }
+import ./helpers {
+  join_for_code, receive, revealed_answers, send, squeezed, table_now, with_players, with_server,
+}
 
 test "a name has to be free and visible" with scenarios {
   with_server(() => {
@@ -43,5 +45,17 @@ test "of those who ask for a name at once, just one gets it" with scenarios {
     replies = simulate(only: [], () => tasks.map_index(3, i => send("client-{i}", "join Ann\n")))
     expect replies.count(reply => reply.contains("Hello, Ann.")) == 1
     expect replies.count(reply => reply.contains("that name is taken")) == 2
+  })
+}
+
+test "the results, the totals and the list each have their own order for a tie" with scenarios {
+  with_players(["Zoe", "Łukasz", "Émile"], () => {
+    _ = send("host", "ask Length of a metre rule? = 1 m\n")
+    for player in ["zoe", "Łukasz", "Émile"] { _ = send(player, "2 m\n") }
+    expect revealed_answers()
+      == ["Zoe 2 m 0.301 2 m", "Łukasz 2 m 0.301 2 m", "Émile 2 m 0.301 2 m"]
+    expect table_now() == ["1 Zoe 1 0.301", "1 Émile 1 0.301", "1 Łukasz 1 0.301"]
+    expect squeezed(send("host", "rounds\n"))[2..]
+      == ["1 1 m 3 Émile, Zoe, Łukasz 0.301 Length of a metre rule?"]
   })
 }

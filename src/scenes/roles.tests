@@ -2,8 +2,8 @@
 import tasks
 import server/scenarios { checkpoint, close, wait, write_bytes }
 import ./helpers {
-  host_key, is_closed, join_for_code, receive, revealed_answers, send, sign_in, welcome,
-  with_server, with_whale_question,
+  host_key, is_closed, join_for_code, receive, results_in, revealed_answers, send, sign_in, welcome,
+  with_players, with_server, with_whale_question,
 }
 
 test "anyone may ask for help, and for the units" with scenarios {
@@ -134,6 +134,23 @@ test "the host needs the key, and gets one try for each connection" with scenari
     expect send("host", "join Bo\n") == "Refused: you're already in.\n"
     close("host")
     expect receive("ann") == "The host is here.\nThe host left.\n"
+  })
+}
+
+test "two hosts share a round, and either can finish it" with scenarios {
+  with_players([], () => {
+    _ = (sign_in("cohost"), send("ann", "join Ann\n"), receive("host"))
+    expect send("host", "close\n") == "Refused: no question is in play.\n"
+    _ = (send("host", "ask A day? = 24 h\n"), send("ann", "1 d\n"), receive("host"))
+    expect send("host", "reveal now\n")
+      == "Refused: that isn't a command; for a list, type: help.\n"
+
+    _ = (send("cohost", "close\n"), receive("host"), receive("ann"))
+    expect send("host", "close\n") == "Refused: this round is already closed.\n"
+    _ = send("host", "quit\n")
+    expect receive("ann") == "The host left.\n"
+    _ = send("cohost", "reveal\n")
+    expect results_in(receive("ann"))[3..] == ["Ann 24 h 0.000 1 d", "A miss costs 1.000."]
   })
 }
 

@@ -25,6 +25,22 @@ test "a true value in degrees of temperature doesn't start a round about an angl
   })
 }
 
+test "each misuse of a degree gets its own refusal" with scenarios {
+  with_players([], () => {
+    expect send("host", "ask How much? = 6.5 deg C/km\n") == after_degree
+    for (truth, name) in [
+      ("6.5 deg c/km", "deg c"),
+      ("6.5 °C/km", "°C"),
+      ("300 K degrees", "K degrees"),
+    ] {
+      expect send("host", "ask How much? = {truth}\n")
+        == "Refused: \"{name}\" has several meanings, so type K, or °C or °F by itself.\n"
+    }
+
+    expect send("host", "ask How much? = 20 deg c\n").contains("Dimension: temperature (K).")
+  })
+}
+
 test "a compass letter isn't read as a unit, in a question, an answer or a correction"
     with scenarios {
   with_players(["Ann"], () => {

@@ -188,9 +188,10 @@ fn names() -> List<(Text, Unit)> { spellings(entry => entry.names, prefix => pre
 const by_symbol: Map<Text, Unit> = Map.of_pairs(symbols())
 const by_name: Map<Text, Unit> = Map.of_pairs(names())
 
-pub fn find(word: Str) -> Unit? {
-  if by_symbol.get(word) is some(found) { return found }
-  name = word.lower_ascii()
+// A name of two words may have a space or a hyphen between them.
+pub fn find(spelling: Str) -> Unit? {
+  if by_symbol.get(spelling) is some(found) { return found }
+  name = spelling.lower_ascii().replace(" ", "-")
   by_name.get(name) else by_name.get(name.trim_suffix("s"))
 }
 
@@ -215,24 +216,12 @@ pub fn listing() -> Map<Text, List<Text>> {
 pub fn choices_for(name: Str) -> Str? {
   if by_symbol.has(name) { return none }  // A symbol's case counts, so "pT" isn't "pt".
 
-  temperatures = "K, or °C or °F by itself"
   match name.lower_ascii().words().list() {
     ["ton" | "tons"] => "tonne, us-ton or uk-ton"
     ["gal" | "gallon" | "gallons"] => "us-gallon or uk-gallon"
     ["pt" | "pint" | "pints"] => "us-pint or uk-pint"
     ["fl", "oz" | "ounce" | "ounces"] => "mL"
     ["calorie" | "calories"] => "cal or kcal"
-    // Beside other units, these might mean a temperature or a difference of two.
-    ["°c" | "°f" | "degc" | "degf" | "celsius" | "fahrenheit"] => temperatures
-    // As a product, these would be an angle times a coulomb, a farad or a kelvin.
-    [one, other] if are_degrees_of(one, other) or are_degrees_of(other, one) => temperatures
     else => none
   }
-}
-
-// What may be written before the name or the letter of a temperature scale.
-pub const degree_words: List<Text> = ["°", "deg", "degree", "degrees"]
-
-fn are_degrees_of(word: Str, scale: Str) -> Bool {
-  degree_words.has(word) and scale is "c" | "f" | "k" | "kelvin" | "kelvins"
 }

@@ -2,6 +2,7 @@
 // scored, and which can't overflow when it's converted.
 import big { Integer }
 import ./catalog { Unit }
+import ./degrees
 import ./dimensions { Dimension }
 import ./units
 
@@ -104,23 +105,11 @@ const kelvin = Unit { log_size: 0, dimension: dimensions.temperature }
 const rankine = Unit { ..kelvin, log_size: (5.0 / 9.0).log10() }
 
 fn read_scale(text: Str) -> Scale {
-  if is_temperature_scale(text, "c", "celsius") {
-    return Scale { text, unit: kelvin, offset_hundredths: 273_15 }
+  match degrees.temperature_scale(text) {
+    some(:celsius) => Scale { text, unit: kelvin, offset_hundredths: 273_15 }
+    some(:fahrenheit) => Scale { text, unit: rankine, offset_hundredths: 459_67 }
+    none => Scale { text, unit: units.parse(text) }
   }
-
-  if is_temperature_scale(text, "f", "fahrenheit") {
-    return Scale { text, unit: rankine, offset_hundredths: 459_67 }
-  }
-
-  Scale { text, unit: units.parse(text) }
-}
-
-// The letter alone doesn't count, since C is the coulomb and F is the farad.
-fn is_temperature_scale(text: Str, letter: Str, name: Str) -> Bool {
-  spelled = text.lower_ascii()
-  spelled == name or catalog.degree_words.any(degrees => {
-    spelled.strip_prefix(degrees) is some(rest) and (rest.trim() == letter or rest.trim() == name)
-  })
 }
 
 pub fn Quantity.dimension(self) -> Dimension { @scale.unit.dimension }

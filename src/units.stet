@@ -5,6 +5,7 @@
 //     factor     = (word | "(" expression ")") ["^" integer | "²" | "³"] | ("square" | "cubic") word
 import unicode
 import ./catalog { Unit }
+import ./degrees
 import ./dimensions
 
 // Within this, exponents stay exact and a log keeps a dozen decimal places.
@@ -41,13 +42,13 @@ pub fn parse(text: Str) -> Unit {
 
   var tokens = tokenize(unicode.nfc(text))
   if tokens.is_empty() { return one }
-  if has_unit_after_degree(copy tokens) { fail BadUnit.unit_after_degree }
+  if degrees.has_unit_after_degree(tokens) { fail BadUnit.unit_after_degree }
   unit = read_expression(edit tokens).unit
   if not tokens.is_empty() { fail BadUnit.malformed }
   checked(unit)
 }
 
-type Token = word(Text) | times | over | power(Int) | power_of_next(Int) | open | close
+pub type Token = word(Text) | times | over | power(Int) | power_of_next(Int) | open | close
 
 fn tokenize(text: Str) -> Deque<Token> {
   var tokens = Deque<Token>(), rest = text.trim_start()
@@ -85,38 +86,6 @@ fn tokenize(text: Str) -> Deque<Token> {
 }
 
 fn is_letter(char: Char) -> Bool { unicode.is_letter(char) or char == '°' }
-
-// As in "° N" or "degrees (C)", that's more likely a compass point or a scale than a product.
-fn has_unit_after_degree(take tokens: Deque<Token>) -> Bool {
-  while tokens.pop_front() is some(token) {
-    :word(word) = token else continue
-    if is_degree(word) {
-      while tokens.first() is some(:open | :power_of_next(_)) { _ = tokens.pop_front() }
-      if starts_with_name(tokens) { return true }
-    } else if not is_name(word) and joins_degree_and_name(word) {
-      return true
-    }
-  }
-
-  false
-}
-
-fn is_degree(word: Str) -> Bool { catalog.degree_words.has(word.lower_ascii()) }
-
-// With no space, as in "°N", the two are one word.
-fn joins_degree_and_name(word: Str) -> Bool {
-  catalog.degree_words.any(degree => word.strip_prefix(degree) is some(rest) and is_name(rest))
-}
-
-fn starts_with_name(tokens: Deque<Token>) -> Bool {
-  some(:word(word)) = tokens.first() else return false
-  is_name(word) or (tokens.get(1) is some(:word(next)) and is_name("{word} {next}"))
-}
-
-// A name with several meanings counts too.
-fn is_name(name: Str) -> Bool {
-  (look_up(name) catch _ { return true }) is not none
-}
 
 // Consumes the next token if it's `token`.
 fn skip(edit tokens: Deque<Token>, token: Token) -> Bool {
@@ -193,7 +162,11 @@ fn read_named(word: Str, edit tokens: Deque<Token>) -> Unit {
 
 fn look_up(name: Str) -> Unit? {
   if catalog.choices_for(name) is some(choices) { fail BadUnit.several_meanings(name, choices) }
-  catalog.find(name.replace(" ", "-"))
+  if degrees.is_scale_name(name) {
+    fail BadUnit.several_meanings(name, "K, or °C or °F by itself")
+  }
+
+  catalog.find(name)
 }
 
 fn checked(unit: Unit) -> Unit {

@@ -106,30 +106,6 @@ test "each base unit has a dimension of its own" {
   }
 }
 
-// Everywhere that one unit can stand in an expression.
-fn in_each_place(unit: Str) -> Text {
-  each("#", "million #", "# kg", "#/km", "J/#", "J/(kg #)", "(#)", "#^2", "square #")
-    .replace("#", unit)
-}
-
-test "a degree of temperature is never read as an angle" {
-  degree = each("°", "deg", "degree", "Degrees")
-  scale = each("C", "F", "K", "kelvin", "Kelvins", "celsius", "Fahrenheit")
-  name = each("{degree} {scale}", "{degree}{scale}", "{scale} {degree}")
-  expect parse(in_each_place(name)) fails _
-}
-
-test "a degree that isn't part of a temperature is an angle" {
-  expect parse(each("deg", "degrees/K", "K*deg", "kg degrees", "°*s")).dimension.angle == 1
-}
-
-expect parse(
-  each("°N", "degW", "°K", "deg deg", "deg C/km", "degrees (Celsius)", "° us gallons", "deg tons")
-) fails :unit_after_degree
-
-expect parse(each("(deg) N", "deg² N", "N deg")).dimension.angle > 0
-expect parse("° S") fails :unknown("S")
-
 type Powers = List<i16> where it.size <= 8
 
 // Each of these is exactly one, though its logs may not add up to exactly zero.

@@ -2,6 +2,7 @@
 import unicode
 import ./catalog
 import ./dimensions
+import ./names
 import ./past_rounds { Outcome, PastRound }
 import ./quiz { Quiz }
 import ./rounds { Round }
@@ -237,13 +238,7 @@ const max_named = 3
 
 fn name_or_count(players: [Text]) -> Text {
   if players.size > max_named { return "{players.size} players" }
-  players.sorted_by(player => alphabetical_key(player)).join(", ")
-}
-
-// Case doesn't count, and accents only decide between names that are otherwise the same.
-fn alphabetical_key(name: Str) -> (List<Char>, Text) {
-  key = unicode.name_key(name)
-  (unicode.nfd(key).chars.filter(char => unicode.category(char) is not :nonspacing_mark), key)
+  players.sorted_by(player => names.alphabetical_key(player)).join(", ")
 }
 
 expect name_or_count(["Cy", "bo", "Ann"]) == "Ann, bo, Cy"

@@ -4,7 +4,6 @@ part access, turns
 
 import codec
 import sha256
-import unicode
 import server/auth_throttle
 import ./commands { Command, HostCommand }
 import ./names
@@ -15,7 +14,6 @@ import ./rounds { Round }
 import ./seals { Sealed }
 
 const max_players = 200
-const max_name_chars = 30
 
 pub type ClientId = distinct Int
 
@@ -77,7 +75,7 @@ Refusal is Shown {
     match self {
       :not_in => "first type: join NAME"
       :already_in => "you're already in"
-      :bad_name => "a name is one word of at most {max_name_chars} visible characters"
+      :bad_name => "a name is one word of at most {names.max_chars} visible characters"
       :name_taken => "that name is taken; if it's yours, type: rejoin NAME CODE"
       :wrong_code => "that name and code don't match"
       :full => "the evening already has {max_players} players"
@@ -363,7 +361,7 @@ fn Room.join(edit self, client: ClientId, name: Str) {
   claim if succeeds { @plays_as(client, name) }
   claim succeeds
     == (old @roles.get(client) is some(:visitor(_))
-      and is_valid_name(name)
+      and names.is_valid(name)
       and not old @seats.has(names.key(name))
       and old @seats.size < max_players)
 
@@ -375,7 +373,7 @@ fn Room.join(edit self, client: ClientId, name: Str) {
   }
 
   if @roles.get(client) is not some(:visitor(_)) { fail Refusal.already_in }
-  if not is_valid_name(name) { fail Refusal.bad_name }
+  if not names.is_valid(name) { fail Refusal.bad_name }
   key = names.key(name)
   if @seats.has(key) { fail Refusal.name_taken }
   if @seats.size >= max_players { fail Refusal.full }
@@ -442,25 +440,6 @@ fn Room.admit_host(edit self, client: ClientId, key: Str) {
     :invalid => @dismiss(client, "Refused: that isn't the host's key.")
     :try_later => @dismiss(client, "Refused: there have been too many wrong keys, so try later.")
   }
-}
-
-fn is_valid_name(name: Str) -> Bool {
-  name.char_count() <= max_name_chars and name.chars.all(char => is_visible(char))
-}
-
-// Unicode counts these as printable, but they may be drawn as a space or as nothing.
-const blanks: List<Char> = [
-  '\u{2800}',   // Braille's blank cell
-  '\u{fffc}',   // The place of a missing object
-  '\u{13441}',  // Egyptian full blank
-  '\u{13442}',  // Egyptian half blank
-  '\u{16fe4}',  // Khitan filler
-  '\u{1d159}',  // Music's null notehead
-]
-
-// With an invisible character, a name could look just like someone else's.
-fn is_visible(char: Char) -> Bool {
-  unicode.is_printable(char) and not unicode.is_default_ignorable(char) and not blanks.has(char)
 }
 
 fn Room.tell(edit self, client: ClientId, text: Str) {

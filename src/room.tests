@@ -1,5 +1,6 @@
 import addr
 import tasks
+import unicode
 
 const host = ClientId(0)
 

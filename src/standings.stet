@@ -1,5 +1,5 @@
 // The running totals for the evening.
-import unicode
+import ./names
 import ./past_rounds { PastRound }
 import ./scores { Score }
 
@@ -123,6 +123,6 @@ pub fn Standings.rows(self) -> List<Row> {
     tally,
   })
 
-  rows.sort_by(row => (row.place, unicode.name_key(row.player)))
+  rows.sort_by(row => (row.place, names.totals_key(row.player)))
   rows
 }

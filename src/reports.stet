@@ -81,6 +81,8 @@ pub fn status(quiz: Quiz) -> Text {
 
 pub fn strike(round_number: Int) -> Text { "Round {round_number} is struck, and doesn't count." }
 
+pub fn restoration(round_number: Int) -> Text { "Round {round_number} counts again." }
+
 pub fn results(round_number: Int, round: PastRound) -> Text {
   claim result.starts_with(scored_answers(round_number, round))
   claim if round.is_struck {

@@ -347,7 +347,7 @@ fn Room.obey_host(edit self, take order: HostCommand) {
     }
     :restore(restored) => {
       @quiz.restore(restored)
-      @announce_with_totals("Round {restored} counts again.")
+      @announce_with_totals(reports.restoration(restored))
     }
   }
 }

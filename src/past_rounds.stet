@@ -65,6 +65,11 @@ pub fn PastRound.new(
   PastRound { question, truth, answers, charge }
 }
 
+// The spec functions in this file spell this out for themselves, so that they check it.
+fn score_of(answer: Quantity, truth: Quantity) -> Score {
+  scores.score(answer.log_size, truth.log_size)
+}
+
 // Whether this is the worst score, or 1.000 if that's more. With no answers, it's nothing.
 spec fn is_charge_for(charge: Int, answers: Map<Text, Quantity>, truth: Quantity) -> Bool {
   if answers.is_empty() { return charge == 0 }
@@ -81,10 +86,7 @@ fn charge_for(answers: Map<Text, Quantity>, truth: Quantity) -> Score {
   if answers.is_empty() { return 0 }
 
   var worst: Score = scores.per_order
-  for _, answer in answers {
-    worst = max(worst, scores.score(answer.log_size, truth.log_size))
-  }
-
+  for _, answer in answers { worst = max(worst, score_of(answer, truth)) }
   worst
 }
 
@@ -148,19 +150,25 @@ pub fn PastRound.restore(edit self) {
   @is_struck = false
 }
 
+// What a round costs a player. Both the cards and the totals are made from these.
 pub type Outcome = scored(Score) | missed(charge: Score) | struck
 
 pub fn PastRound.outcome(self, player: Str) -> Outcome {
-  // A card shows just what went into the total.
+  // A card shows just what the claims on the totals add up.
   claim match result {
     :scored(score) => @counts_for(player) and score == @cost_to(player)
     :missed(charge) => not @is_struck and not @answers.has(player) and charge == @cost_to(player)
     :struck => @is_struck
   }
 
+  @outcome_of(@answers.get(player))
+}
+
+// With no answer, this is also the outcome for someone who has yet to join.
+pub fn PastRound.outcome_of(self, answer: read Quantity?) -> Outcome {
   if @is_struck { return :struck }
-  answer = @answers.get(player) else return :missed(@charge)
-  :scored(scores.score(answer.log_size, @truth.log_size))
+  given = answer else return :missed(@charge)
+  :scored(score_of(given, @truth))
 }
 
 // `converted` is the answer in the true value's units.
@@ -209,7 +217,7 @@ fn mark(player: Str, answer: Quantity, truth: Quantity) -> Marked {
     player,
     typed: answer.typed,
     converted: answer.in_units_of(truth),
-    score: scores.score(answer.log_size, truth.log_size),
+    score: score_of(answer, truth),
   }
 }
 
@@ -244,7 +252,7 @@ pub fn PastRound.closest(self) -> Closest? {
     }
   }
 
-  best = try @answers.map((_, answer) => scores.score(answer.log_size, @truth.log_size)).min()
+  best = try @answers.map((_, answer) => score_of(answer, @truth)).min()
 
   var players = List<Text>()
   for player, answer in @answers {
@@ -257,7 +265,7 @@ pub fn PastRound.closest(self) -> Closest? {
         }
     }
 
-    score = scores.score(answer.log_size, @truth.log_size)
+    score = score_of(answer, @truth)
     if scores.thousandths(score) == scores.thousandths(best) { players.push(player) }
   }
 

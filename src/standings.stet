@@ -1,6 +1,6 @@
 // The running totals for the evening.
 import ./names
-import ./past_rounds { PastRound }
+import ./past_rounds { Outcome, PastRound }
 import ./scores { Score }
 
 pub data Tally { rounds: Size = 0, total: Score = 0 }
@@ -37,43 +37,52 @@ pub fn Standings.add_round(edit self, round: PastRound) {
     has_gained(old @tally(player), @tally(player), player, round)
   }
 
-  if round.is_struck { return }
+  // Missing a struck round costs nothing, and nor does anything else in it.
+  :missed(charge) = round.outcome_of(none) else return
 
   spec start = self
-  for player, answer in round.answers {
+  for player, edit tally in @tallies {
     invariant @all_charges == start.all_charges
     invariant every name: Text {
-      if round.answers.has(name) and not _rest.has(name) {
-        has_gained(start.tally(name), @tally(name), name, round)
+      @tallies.has(name) == start.tallies.has(name)
+        and if @tallies.has(name) and not _rest.has(name) {
+          has_gained(start.tally(name), @tally(name), name, round)
+        } else {
+          @tally(name) == start.tally(name)
+        }
+    }
+
+    tally = tally.after(round.outcome(player))
+  }
+
+  // A player's first answer gets them a row, with their charges for the rounds before it.
+  for player, _ in round.answers {
+    invariant @all_charges == start.all_charges
+    invariant every name: Text {
+      if start.tallies.has(name) or (round.answers.has(name) and not _rest.has(name)) {
+        @tallies.has(name) and has_gained(start.tally(name), @tally(name), name, round)
       } else {
-        @tally(name) == start.tally(name)
+        not @tallies.has(name)
       }
     }
 
-    before = @tally(player)
-    @tallies[player] = Tally {
-      rounds: Size.of(before.rounds + 1) else too_many_rounds(),
-      total: add(before.total, scores.score(answer.log_size, round.truth.log_size)),
+    if not @tallies.has(player) {
+      @tallies[player] = @tally(player).after(round.outcome(player))
     }
   }
 
-  spec scored = self
-  for player, edit tally in @tallies {
-    invariant every name: Text {
-      @tallies.get(name)?.rounds == scored.tallies.get(name)?.rounds
-        and @tally(name).total
-          == scored.tally(name).total
-            + if @tallies.has(name) and not _rest.has(name) and not round.answers.has(name) {
-              round.charge
-            } else {
-              0
-            }
+  @all_charges = add(@all_charges, charge)
+}
+
+fn Tally.after(self, outcome: Outcome) -> Tally {
+  match outcome {
+    :scored(score) => Tally {
+      rounds: Size.of(@rounds + 1) else too_many_rounds(),
+      total: add(@total, score),
     }
-
-    if not round.answers.has(player) { tally.total = add(tally.total, round.charge) }
+    :missed(charge) => Tally { ..self, total: add(@total, charge) }
+    :struck => self
   }
-
-  @all_charges = add(@all_charges, round.charge)
 }
 
 fn add(total: Score, cost: Score) -> Score { total.checked_add(cost) else too_many_rounds() }

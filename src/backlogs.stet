@@ -3,11 +3,17 @@
 import ./room { ClientId, Message }
 
 // A connection that's further behind than this is dropped. A message's size is in bytes of memory.
-const max_size = 128 << 20
+const drop_size = 128 << 20
 
-// Replies aren't shared, so each connection may only have this much of them.
-const max_reply_size = 1 << 20
+// A connection's own lines wait while it's further behind than this. So a paste is slowed to its
+// sender's pace long before it could get them dropped, or anyone who reads about as fast.
+const hold_size = 64 << 20
 
+// Replies aren't shared, so its lines also wait while it has more than this much of them.
+const reply_hold_size = 1 << 20
+
+// The sums are i128 because nothing here limits them: it's the event loop that drops a backlog when
+// it's too long. An Int would need a proof that it can't overflow.
 pub type Backlog {
   pub readonly client: ClientId,
   messages: Deque<Frozen<Message>> = Deque(),
@@ -21,6 +27,8 @@ pub type Backlog {
 // Each addressee takes up a place in `to` and one in a backlog, which can outweigh a short text.
 fn size_of(message: Message) -> Int { message.text.size + 16 * message.to.size }
 
+// Any message with one addressee counts as a reply, since no other backlog shares it. That includes
+// an announcement when there's just one person to hear it.
 fn reply_size_of(message: Message) -> Int {
   if message.to.size == 1 { size_of(message) } else { 0 }
 }
@@ -35,6 +43,8 @@ pub fn Backlog.add(edit self, take message: Frozen<Message>) {
   @reply_size += reply_size_of(message.value)
   @messages.push_back(message)
 }
+
+pub fn Backlog.is_empty(self) -> Bool { @messages.is_empty() }
 
 pub fn Backlog.first(self) -> Frozen<Message>? {
   claim identical(result, @messages.items().first())
@@ -51,8 +61,7 @@ pub fn Backlog.remove_first(edit self) {
   @reply_size -= reply_size_of(message.value)
 }
 
-// Whether this connection's next line has to wait until it has read more. So a paste is slowed to
-// its sender's pace long before it could get them dropped, or anyone who reads about as fast.
-pub fn Backlog.holds_lines(self) -> Bool { @reply_size > max_reply_size or @size > max_size / 2 }
+// Whether this connection's next line has to wait until it has read more.
+pub fn Backlog.holds_lines(self) -> Bool { @reply_size > reply_hold_size or @size > hold_size }
 
-pub fn Backlog.is_too_long(self) -> Bool { @size > max_size }
+pub fn Backlog.is_too_long(self) -> Bool { @size > drop_size }

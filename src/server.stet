@@ -1,5 +1,13 @@
 // The event loop. It cuts each connection's bytes into lines for the room, and sends what the room
 // has to say.
+//
+// It's paced so that no paste and no slow reader holds anyone else up:
+// - A connection isn't read again until all that it has sent has been heard (`receive`).
+// - Its lines are heard in turns, each of which ends after `max_turn_bytes` (`take_turn`).
+// - It gets no turn while it has too much to read itself (`can_take_turn`).
+// - Each message waits in the backlogs of those it's for, and anyone who's too far behind is
+//   dropped (`deliver`). src/backlogs.stet has the limits on both.
+// - A backlog is sent as fast as its connection takes it (`flush`).
 import conns { Conns }
 import net
 import streams { LineReader }
@@ -25,7 +33,8 @@ const limits = conns.Limits {
   write_timeout: 60s,
 }
 
-type Client {
+// What a client has sent, and how far that has been heard.
+type Input {
   reader: LineReader,
   connected_at: MonotonicTime,
   unread: List<u8> = [],
@@ -33,16 +42,18 @@ type Client {
   has_ended: Bool = false,
 }
 
+// A client gets an input and a backlog when it's accepted. It loses its input as soon as it's no
+// longer listened to (`disconnect`). Its backlog and its connection last until that has all been
+// sent (`flush_and_close_if_done`).
 type Server {
   connections: Conns<ClientId>,
-  clients: Map<ClientId, Client> = Map(),    // Those that are still being listened to.
-  backlogs: Map<ClientId, Backlog> = Map(),  // Theirs, and any that are still being sent.
+  inputs: Map<ClientId, Input> = Map(),
+  backlogs: Map<ClientId, Backlog> = Map(),
   accepted_count: Int = 0,
-  turn_bytes: i128 = 0,  // How much text the room has made since the latest turn began.
   room: Room,
 }
   claim every client, backlog in @backlogs { backlog.client == client }
-  claim every client, _ in @clients { @backlogs.has(client) }
+  claim every client, _ in @inputs { @backlogs.has(client) }
 
 // Serves clients until the task is canceled.
 pub fn serve(listener: net.Conn, take room: Room) {
@@ -50,11 +61,11 @@ pub fn serve(listener: net.Conn, take room: Room) {
 
   var server = Server { connections: Conns<ClientId>.new(limits), room }
   while not tasks.is_canceled() {
-    is_busy = server.clients.any((client, _) => server.can_take_turn(client))
+    is_busy = server.inputs.any((client, _) => server.can_take_turn(client))
     patience = if is_busy { 0s } else { check_interval }
     tasks.limit_waits(patience, () => server.connections.wait_and_accept([listener.id()]))
     while server.connections.next() is some(event) { server.handle(take event) }
-    for client in server.clients.keys() { server.take_turn(client) }
+    for client in server.inputs.keys() { server.take_turn(client) }
     server.dismiss_lingerers()
   }
 
@@ -64,11 +75,11 @@ pub fn serve(listener: net.Conn, take room: Room) {
 // Sends the last messages, and waits for the connections to close or for the deadline to pass.
 fn Server.shut_down(edit self) {
   @room.end_evening()
-  @deliver()
+  _ = @deliver()
   while not @connections.is_empty() and not tasks.is_canceled() {
     @connections.wait()
     while @connections.next() is some(event) {
-      if event is :writable(client) { @flush(client) }
+      if event is :writable(client) { @flush_and_close_if_done(client) }
     }
   }
 }
@@ -82,13 +93,13 @@ fn Server.handle(edit self, take event: conns.Event<ClientId>) {
     :data(client, bytes) => @receive(client, bytes)
     :read_closed(client) => @end_input(client)
     :closed(client, _) => {
-      @flush(client)
+      @flush_and_close_if_done(client)
       @end_input(client)
     }
-    :writable(client) => @flush(client)
+    :writable(client) => @flush_and_close_if_done(client)
   }
 
-  @deliver()
+  _ = @deliver()
 }
 
 fn Server.accept(edit self, take socket: net.Conn) {
@@ -96,7 +107,7 @@ fn Server.accept(edit self, take socket: net.Conn) {
   client = ClientId(@accepted_count)
   source = guessing_source(socket)
   if not @connections.add(client, take socket) { return }
-  @clients[client] = Client {
+  @inputs[client] = Input {
     reader: LineReader.new(max_line_bytes),
     connected_at: Clock.monotonic(),
   }
@@ -117,11 +128,11 @@ fn Server.receive(edit self, client: ClientId, bytes: [u8]) {
   // No other connection's input changes.
   claim before Server.take_turn(server, sender) {
     sender == client and every other: ClientId {
-      other == client or server.clients.get(other)?.unread == (old @clients).get(other)?.unread
+      other == client or server.inputs.get(other)?.unread == (old @inputs).get(other)?.unread
     }
   }
 
-  edit sender = @clients.get(client) else return
+  edit sender = @inputs.get(client) else return
   sender.unread.extend(bytes)
   sender.needs_turn = true
   @connections.pause(client, true)
@@ -130,31 +141,31 @@ fn Server.receive(edit self, client: ClientId, bytes: [u8]) {
 
 // The lines that have already arrived are still heard.
 fn Server.end_input(edit self, client: ClientId) {
-  edit sender = @clients.get(client) else return
+  edit sender = @inputs.get(client) else return
   sender.has_ended = true
   sender.needs_turn = true
   @take_turn(client)
 }
 
 fn Server.can_take_turn(self, client: ClientId) -> Bool {
-  @clients.get(client)?.needs_turn == true and not @backlogs[client].holds_lines()
+  @inputs.get(client)?.needs_turn == true and not @backlogs[client].holds_lines()
 }
 
 fn Server.take_turn(edit self, client: ClientId) {
-  @turn_bytes = 0
-  while @turn_bytes < max_turn_bytes and @can_take_turn(client) {
+  var bytes_left: i128 = max_turn_bytes
+  while bytes_left > 0 and @can_take_turn(client) {
     @hear_next_line(client)
-    @deliver()
+    bytes_left -= @deliver()
   }
 }
 
 fn Server.hear_next_line(edit self, client: ClientId) {
-  proved require @clients.has(client)
+  proved require @inputs.has(client)
 
   // A line is only ever taken as coming from the connection whose turn it is.
   claim before Room.hear(_, sender, _) { sender == client }
 
-  edit sender = @clients[client]
+  edit sender = @inputs[client]
   has_line = sender.reader.next_from_buffer(edit sender.unread, ended: false) catch _ {
     return @room.refuse_long_line(client, max_line_bytes)
   }
@@ -172,26 +183,31 @@ fn Server.hear_next_line(edit self, client: ClientId) {
 
 fn Server.dismiss_lingerers(edit self) {
   now = Clock.monotonic()
-  for id, client in @clients {
-    if now - client.connected_at >= time_to_join and not @room.is_in(id) {
-      @room.dismiss(id, "You didn't join in time. Connect again when you're ready.")
+  for client, input in @inputs {
+    if now - input.connected_at >= time_to_join and not @room.is_in(client) {
+      @room.dismiss(client, "You didn't join in time. Connect again when you're ready.")
     }
   }
 
-  @deliver()
+  _ = @deliver()
 }
 
-fn Server.deliver(edit self) {
+// Moves the room's messages into the backlogs. Returns the size of their text, with each message
+// counted once, however many it goes to. As in a backlog, that's an i128 since nothing limits it.
+fn Server.deliver(edit self) -> i128 {
+  claim result >= 0
+
   // Only the room's messages go into a backlog.
   claim before Backlog.add(_, added) {
     last Room.next_message returned some(message) and identical(added.value, message)
   }
 
+  var text_bytes: i128 = 0
   while @room.next_message() is some(next) {
     message = Frozen.of(next)
-    @turn_bytes += message.text.size
+    text_bytes += message.text.size
     for client in message.to {
-      if not @clients.has(client) { continue }
+      if not @inputs.has(client) { continue }
       @backlogs[client].add(message)
 
       // A client that's this far behind is dropped, so that it never sees a game with gaps in it.
@@ -200,6 +216,8 @@ fn Server.deliver(edit self) {
       if is_dropped or message.is_last { @disconnect(client) } else { @flush(client) }
     }
   }
+
+  text_bytes
 }
 
 // Passes on as much of a backlog as its connection will take. A closed one takes it all.
@@ -217,17 +235,21 @@ fn Server.flush(edit self, client: ClientId) {
     if @connections.send(client, message.text) is :full { return }
     backlog.remove_first()
   }
+}
 
-  if not @clients.has(client) {
+// A connection is done when it's no longer listened to, and its backlog has been sent.
+fn Server.flush_and_close_if_done(edit self, client: ClientId) {
+  @flush(client)
+  if not @inputs.has(client) and @backlogs.get(client)?.is_empty() == true {
     _ = @backlogs.swap_remove(client)
     @connections.close(client)
   }
 }
 
-// The connection is closed once its backlog has been sent.
+// Stops listening to a client, who leaves the room at once. They're still sent their backlog.
 fn Server.disconnect(edit self, client: ClientId) {
-  _ = @clients.swap_remove(client)
+  _ = @inputs.swap_remove(client)
   @room.leave(client)
   @connections.pause(client, false)
-  @flush(client)
+  @flush_and_close_if_done(client)
 }

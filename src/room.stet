@@ -128,39 +128,58 @@ pub fn Room.end_evening(edit self) {
   @roles.clear()
 }
 
+// A visitor's long line could be a web page's request, so that ends the connection.
+pub fn Room.refuse_long_line(edit self, client: ClientId, max_bytes: Int) {
+  text = "Refused: a line can't be longer than {max_bytes} bytes."
+  if @is_in(client) { @tell(client, text) } else { @dismiss(client, text) }
+}
+
+// A line goes through three functions, so that a claim can show that its value isn't given away:
+// - `hear` is the only one to see the line, in which the value is unsealed. Its claims are the
+//   room's rules, in the terms of access.stet and turns.stet.
+// - `respond` does all that's done about a command, even refusing it. Since that's one call, and it
+//   only gets the sealed value, `hear` can claim that nothing else has any effect.
+// - `run` carries the command out, or else fails with a refusal for `respond` to send.
 pub fn Room.hear(edit self, client: ClientId, line: [u8]) {
-  claim if commands.parse(line) returns command {
-    @has_admitted_only(old self, client, command) and @has_played(old self, client, command)
-  }
+  // ---- Roles ----
 
-  claim if commands.parse(line) fails _ {
-    @has_admitted_nobody(old self) and identical(@quiz, old @quiz)
-  }
-
-  // A line that can't be read may hold an answer, unsealed, so nobody else hears of it.
-  claim if commands.parse(line) fails _ { @has_told_only(old self, client) }
-
-  // Nor does anyone else hear of a request for the list, results or a card, or of an amendment
-  // that's refused.
-  claim if commands.parse(line) returns command and (old self).is_private(client, command) {
-    @has_told_only(old self, client)
-  }
-
-  // The host and the players can have the list at any point.
-  claim if old @has_role(client) and commands.parse(line) returns :rounds {
-    @has_just_listed_rounds(old self)
-  }
+  // Only the sender can gain a role, and only by the host's key, a new name or a seat's code.
+  claim if commands.parse(line) returns command { @has_admitted_only(old self, client, command) }
 
   // Without a player's code, nobody can put them out of the game, and nobody can put out the host.
+  // A line that can't be read changes nobody's role.
   claim if commands.parse(line) returns command {
     @has_ousted_only(old self, command)
   } else {
     identical(@roles, old @roles)
   }
 
+  // Nor is anyone else's connection closed, unless the line has their code.
   claim before Room.dismiss(_, dismissed, _) {
     dismissed == client
       or (commands.parse(line) returns command and (old self).is_replaced_by(dismissed, command))
+  }
+
+  // ---- The game ----
+
+  // A player's answer or the host's command takes effect whenever the rules allow it. No other line
+  // changes the game.
+  claim if commands.parse(line) returns command { @has_played(old self, client, command) }
+  claim if commands.parse(line) fails _ { identical(@quiz, old @quiz) }
+
+  // ---- Seals ----
+
+  // Once the line has been read, nothing happens before `respond`, which is given just its command.
+  claim before Room.respond(room, sender, command) {
+    identical(room, old self)
+      and sender == client
+      and commands.parse(line) returns typed
+      and identical(command, typed)
+  }
+
+  // For the host or a player, nothing happens after it either.
+  claim if old @has_role(client) and commands.parse(line) returns _ {
+    any Room.respond(room, _, _) returned _ { identical(self, room) }
   }
 
   // A round's seals are only opened for a line from the host that says `reveal`.
@@ -178,22 +197,25 @@ pub fn Room.hear(edit self, client: ClientId, line: [u8]) {
       and identical(truth, typed)
   }
 
+  // ---- Who is told ----
+
+  // A line that can't be read may hold an answer, unsealed, so nobody else hears of it.
+  claim if commands.parse(line) fails _ { @has_told_only(old self, client) }
+
+  // Nor does anyone else hear of a request for the list, results or a card, or of an amendment
+  // that's refused.
+  claim if commands.parse(line) returns command and (old self).is_private(client, command) {
+    @has_told_only(old self, client)
+  }
+
+  // The host and the players can have the list at any point.
+  claim if old @has_role(client) and commands.parse(line) returns :rounds {
+    @has_just_listed_rounds(old self)
+  }
+
   // What `obey_host` announces with the totals is still waiting to be sent.
   claim if commands.parse(line) returns :for_host(order) and (old self).rescores(client, order) {
     any Room.obey_host(room, _) returned _ { identical(self, room) }
-  }
-
-  // The line has the value unsealed. So once it's been read, nothing but its command has any
-  // effect.
-  claim before Room.respond(room, sender, command) {
-    identical(room, old self)
-      and sender == client
-      and commands.parse(line) returns typed
-      and identical(command, typed)
-  }
-
-  claim if old @has_role(client) and commands.parse(line) returns _ {
-    any Room.respond(room, _, _) returned _ { identical(self, room) }
   }
 
   // Any web page can post to this port, and the lines of its body mustn't be taken for commands.
@@ -206,6 +228,7 @@ pub fn Room.hear(edit self, client: ClientId, line: [u8]) {
 }
 
 fn Room.respond(edit self, client: ClientId, take command: Command) {
+  // These are rules from `hear`, whose proof rests on them.
   claim @has_admitted_only(old self, client, old command)
   claim @has_ousted_only(old self, old command)
   claim @has_played(old self, client, old command)
@@ -215,14 +238,11 @@ fn Room.respond(edit self, client: ClientId, take command: Command) {
   @run(client, command) catch refusal { @tell(client, "Refused: {refusal}.") }
 }
 
-// A visitor's long line could be a web page's request, so that ends the connection.
-pub fn Room.refuse_long_line(edit self, client: ClientId, max_bytes: Int) {
-  text = "Refused: a line can't be longer than {max_bytes} bytes."
-  if @is_in(client) { @tell(client, text) } else { @dismiss(client, text) }
-}
-
 fn Room.run(edit self, client: ClientId, take command: Command) {
+  // Only the host runs a round.
   claim if (old @roles).get(client) is not some(:host) { Room.obey_host never called }
+
+  // Like those on `respond`, these are for the proof of `hear`.
   claim @has_admitted_only(old self, client, old command)
   claim @has_ousted_only(old self, old command)
   claim @has_played(old self, client, old command)

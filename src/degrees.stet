@@ -37,8 +37,11 @@ fn TemperatureScale.is_spelled(self, spelled: Str) -> Bool {
 pub fn has_unit_after_degree(tokens: Deque<Token>) -> Bool {
   for at, token in tokens {
     :word(word) = token else continue
-    if degree_words.has(word.lower_ascii()) and is_followed_by_name(tokens, at) { return true }
-    if is_degree_joined_to_name(word) { return true }
+    if degree_words.has(word.lower_ascii()) {
+      if is_followed_by_name(tokens, at) { return true }
+    } else if is_degree_joined_to_name(word) {
+      return true
+    }
   }
 
   false
@@ -52,7 +55,7 @@ fn is_followed_by_name(tokens: Deque<Token>, at: Size) -> Bool {
   is_name(first) or (tokens.get(next + 1) is some(:word(second)) and is_name("{first} {second}"))
 }
 
-// With no space, as in "°N", the two are one word. But "°C" and "degrees" are names themselves.
+// With no space, as in "°N", the two are one word. But "°C" is a name itself.
 fn is_degree_joined_to_name(word: Str) -> Bool {
   degree_words.any(degree => word.strip_prefix(degree) is some(rest) and is_name(rest))
     and not is_name(word)
